@@ -1,0 +1,32 @@
+// Made-up frames for the tests. They're moved by a library's rotations, and not by the program's.
+import random
+import vectors { vec3 }
+import extra/space
+import ./movement { Vector }
+
+pub type Pose = space.Pose<F64>
+
+// Returns a vector that's at most `size` along each axis.
+pub fn random_vector(edit rng: random.Rng, size: F64) -> Vector {
+  (vec3(rng.float(), rng.float(), rng.float()) - 0.5) * 2.0 * size
+}
+
+// Returns some way that a vehicle could sit relative to the shop's gauge.
+pub fn random_pose(edit rng: random.Rng) -> Pose {
+  turn = space.Quat.from_rotation_vector(random_vector(edit rng, 3.2))
+  Pose { turn, at: random_vector(edit rng, 5000.0) }
+}
+
+// Returns a weight from 0.1 to 10.
+pub fn random_weight(edit rng: random.Rng) -> F64 { F64(10).pow(2.0 * rng.float() - 1.0) }
+
+// The corners of a cabin floor, which share a plane.
+pub const floor: List<Vector> = [
+  vec3(0.0, -450.0, 0.0),
+  vec3(0.0, 450.0, 0.0),
+  vec3(1800.0, -500.0, 0.0),
+  vec3(1800.0, 500.0, 0.0),
+]
+
+// The tops of the strut towers, which are well above the floor.
+pub const towers: List<Vector> = [vec3(-600.0, -550.0, 620.0), vec3(-600.0, 550.0, 620.0)]
