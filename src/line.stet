@@ -1,0 +1,46 @@
+// Says whether datums lie too near one line to fix the rotation about it.
+import vectors { vec3 }
+import ./cloud { Cloud }
+import ./eigen
+import ./movement { Vector }
+
+// `length` is the distance from one end of the datums to the other. `leverage` is how far they
+// stand from the line about which they hold the frame least firmly: errors of 1 mm in the datums
+// can turn the fit about that line by 1 / leverage radians.
+pub data Shape { length: F64, leverage: F64 }
+
+// A hundredth of the length, but no less than a shop's gauge can tell from zero.
+pub fn Shape.leverage_needed(self) -> F64 { max(@length / 100.0, 1.0) }
+
+pub fn Shape.is_near_line(self) -> Bool { not (@leverage >= @leverage_needed()) }
+
+pub fn shape_of(cloud: Cloud) -> Shape {
+  var leverage = F64.infinity()
+  for pair in eigen.of_symmetric(cloud.covariance(cloud)) {
+    [x, y, z] = pair.vector
+    leverage = min(leverage, leverage_about(cloud, vec3(x, y, z)))
+  }
+
+  one_end = farthest_from(cloud, Vector.zero())
+  Shape { length: (farthest_from(cloud, one_end) - one_end).length(), leverage }
+}
+
+// Returns the mean distance from an axis through the center, where each member counts by the torque
+// that it can exert. Unlike in a plain mean, members on the axis don't dilute those that are off
+// it.
+fn leverage_about(cloud: Cloud, axis: Vector) -> F64 {
+  var stiffness = 0.0, torque = 0.0
+  for member in cloud.members {
+    distance = member.position.cross(axis).length()
+    torque += member.weight * distance
+    stiffness += member.weight * distance * distance
+  }
+
+  if torque == 0.0 { 0.0 } else { stiffness / torque }
+}
+
+fn farthest_from(cloud: Cloud, start: Vector) -> Vector {
+  farthest = cloud.members.max_by(member => (member.position - start).length_squared())
+    else panic("a cloud has a member")
+  farthest.position
+}
