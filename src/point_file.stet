@@ -1,0 +1,92 @@
+// Reads the two CSV files. Both have the columns name, x, y and z, and the measured one has weight.
+import csv
+import unicode
+import vectors { vec3 }
+import ./cloud { Position, Weight, max_coordinate, max_weight, min_weight }
+
+// Only a datum has a weight.
+pub data Entry { position: Position, weight: Weight? }
+
+// The entries are keyed by name, in the file's order.
+pub type Entries = Map<Text, Entry>
+
+pub type Kind = measured | reference
+
+pub type Problem =
+  | bad_csv(csv.ErrorKind)
+  | missing_column(Text)
+  | no_name
+  | repeated_name(Text)
+  | bad_coordinate(column: Text, cell: Text)
+  | bad_weight(Text)
+  | weight_in_reference
+
+pub data Invalid { line: Size, problem: Problem }
+
+pub fn parse(text: Str, kind: Kind) -> Entries {
+  read_rows(text, kind) catch csv.ParseError(e) {
+    fail Invalid { line: e.line, problem: :bad_csv(e.kind) }
+  }
+}
+
+fn read_rows(text: Str, kind: Kind) -> Entries {
+  var reader = csv.named_reader(text, ',')
+  reader.rename_columns(name => unicode.trim(name).lower_ascii())
+  for column in ["name", "x", "y", "z"] {
+    if not reader.names.has(column) { fail invalid(reader, :missing_column(column)) }
+  }
+
+  var entries = Entries()
+  while reader.next() {
+    if reader.row.all(cell => cell.is_blank()) { continue }  // Spreadsheets leave such rows.
+
+    name = cell_in(reader, "name")
+    if name.is_empty() { fail invalid(reader, :no_name) }
+    if entries.has(name) { fail invalid(reader, :repeated_name(name)) }
+
+    position = vec3(coordinate(reader, "x"), coordinate(reader, "y"), coordinate(reader, "z"))
+    entry = Entry { position, weight: weight_in(reader) }
+    if kind is :reference and entry.weight is not none {
+      fail invalid(reader, :weight_in_reference)
+    }
+
+    entries[name] = entry
+  }
+
+  entries
+}
+
+fn invalid(reader: csv.Reader, take problem: Problem) -> Invalid {
+  Invalid { line: reader.line, problem }
+}
+
+// A column that the file doesn't have reads as blank.
+fn cell_in(reader: csv.Reader, column: Str) -> Text { unicode.trim(reader.get(column) else "") }
+
+fn coordinate(reader: csv.Reader, column: Str) -> F64 {
+  cell = cell_in(reader, column)
+  if cell.to_float() is some(number) and number.abs() <= max_coordinate { return number }
+  fail invalid(reader, :bad_coordinate(column, cell))
+}
+
+fn weight_in(reader: csv.Reader) -> Weight? {
+  cell = cell_in(reader, "weight")
+  if cell.is_empty() { return none }
+  number = cell.to_float() else fail invalid(reader, :bad_weight(cell))
+  if number == 0.0 { return none }
+  Weight.of(number) else fail invalid(reader, :bad_weight(cell))
+}
+
+pub fn Problem.message(self) -> Text {
+  match self {
+    :bad_csv(kind) => "{kind.message()}"
+    :missing_column(column) =>
+      "there's no column \"{column}\". The first line has to name the columns, as in name,x,y,z"
+    :no_name => "the point has no name"
+    :repeated_name(name) => "there's already a point named \"{name}\""
+    :bad_coordinate(column, cell) => "{column} is \"{cell}\", but has to be a number of millimeters from -{max_coordinate} to {max_coordinate}"
+    :bad_weight(cell) => "the weight is \"{cell}\", but has to be blank, 0, or a number from {min_weight.without_exponent()} to {max_weight}"
+    :weight_in_reference =>
+      "weights belong in the measured file, which comes first on the command line"
+  }
+}

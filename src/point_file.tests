@@ -1,0 +1,61 @@
+test "reads points in order, and only a weight over 0 makes a datum" {
+  entries = parse("name,x,y,z,weight\nb,1,-2.5,3e2,0.5\na,4,5,6,\nA,7,8,9,0\n", :measured)
+  expect entries.keys() == ["b", "a", "A"]
+  expect entries.values() == [
+    Entry { position: vec3(1.0, -2.5, 300.0), weight: 0.5 },
+    Entry { position: vec3(4.0, 5.0, 6.0), weight: none },
+    Entry { position: vec3(7.0, 8.0, 9.0), weight: none },
+  ]
+}
+
+test "reads what a spreadsheet saves" {
+  text = "\u{feff}Z, Name ,Note,X,Y\r\n 3 ,\"rail, left \",bent,1,2\r\n,,,,\r\n\r\n"
+  expect parse(text, :reference)
+    == Map.of_pairs([("rail, left", Entry { position: vec3(1.0, 2.0, 3.0), weight: none })])
+}
+
+// Returns what's wrong with a row that follows a good one.
+fn problem_with(row: Str) -> Problem? {
+  _ = parse("name,x,y,z,weight\ngood,0,0,0,1\n{row}\n", :measured) catch e {
+    expect e.line == 3
+    return e.problem
+  }
+
+  none
+}
+
+test "a bad row is refused, with its line" {
+  expect problem_with(" ,1,2,3,") == :no_name
+  expect problem_with("good ,1,2,3,") == :repeated_name("good")
+  expect problem_with("a,1,2,3") == :bad_csv(:wrong_cell_count)
+  expect problem_with("a,1,5,2,3,") == :bad_csv(:wrong_cell_count)
+  expect problem_with("\"a,1,2,3,") == :bad_csv(:unclosed_quote)
+}
+
+test "a coordinate has to be a number in range" {
+  cell = each("", "12mm", "nan", "inf", "1e999", "-1000000001")
+  expect problem_with("a,1,{cell},3,") == :bad_coordinate("y", cell)
+  expect problem_with("a,1e9,-1e9,0,") is none
+}
+
+test "a weight has to be a number in range" {
+  cell = each("-1", "high", "nan", "inf", "1e-10", "1e10")
+  expect problem_with("a,1,2,3,{cell}") == :bad_weight(cell)
+  expect problem_with("a,1,2,3,1e-9") is none and problem_with("a,1,2,3,1e9") is none
+}
+
+test "the header has to name each column once" {
+  expect parse("", :measured) fails Invalid { line: 1, problem: :missing_column("name") }
+  expect parse("name,x,y\n", :measured) fails Invalid { line: 1, problem: :missing_column("z") }
+  expect parse("name,x,y,z,X\n", :measured) fails Invalid {
+    line: 1,
+    problem: :bad_csv(:duplicate_column),
+  }
+}
+
+test "a weight in the reference is refused, and not ignored" {
+  expect parse("name,x,y,z,weight\na,1,2,3,\nb,1,2,3,1\n", :reference) fails Invalid {
+    line: 3,
+    problem: :weight_in_reference,
+  }
+}
