@@ -1,0 +1,95 @@
+// Decides whether the datums can be trusted to place the frame, and finds each point's residual.
+import ./fit { Datum }
+import ./line { Shape }
+import ./movement { Movement, Vector }
+import ./point_file { Kind }
+import ./survey { Point }
+
+// `gap` runs from where the point should be to where it is, along the reference's axes.
+pub data Residual { point: Point, gap: Vector }
+
+pub data Alignment { movement: Movement, residuals: List<Residual> }
+
+pub type Refusal =
+  | too_few_datums(Int)
+  | near_line(Kind, Shape)
+  | weighted_onto_line(Kind, Shape)
+  | no_single_fit
+
+pub fn align(points: [Point]) -> Alignment {
+  claim if succeeds { points.count(point => point.weight is not none) >= 3 }
+  claim if succeeds {
+    identical(result.movement, fit.best(datums_of(points)).movement)
+  }
+
+  // Every point is reported, in order, after the same movement.
+  claim if succeeds { result.residuals.size == points.size }
+  claim if succeeds {
+    every i in 0..points.size {
+      identical(result.residuals[i].point, points[i])
+        and identical(
+          result.residuals[i].gap,
+          result.movement.apply(points[i].measured) - points[i].reference,
+        )
+    }
+  }
+
+  datums = datums_of(points)
+  if datums.size < 3 { fail Refusal.too_few_datums(datums.size) }
+  if line_refusal(datums) is some(refusal) { fail refusal }
+
+  found = fit.best(datums)
+  if not found.is_unique { fail Refusal.no_single_fit }
+
+  movement = found.movement
+  residuals =
+    points.map(point => Residual { point, gap: movement.apply(point.measured) - point.reference })
+  Alignment { movement, residuals }
+}
+
+fn datums_of(points: [Point]) -> List<Datum> { points.filter_map(point => as_datum(point)) }
+
+fn as_datum(point: Point) -> Datum? {
+  Datum { measured: point.measured, reference: point.reference, weight: try point.weight }
+}
+
+// The datums have to stand clear of every line in both files, both with and without their weights.
+fn line_refusal(datums: [Datum]) -> Refusal? {
+  unweighted = datums.map(datum => Datum { ..datum, weight: 1.0 })
+  if near_line(unweighted) is some((kind, shape)) { return :near_line(kind, shape) }
+  if near_line(datums) is some((kind, shape)) { return :weighted_onto_line(kind, shape) }
+  none
+}
+
+fn near_line(datums: [Datum]) -> (Kind, Shape)? {
+  reference = line.shape_of(fit.reference_cloud(datums))
+  if reference.is_near_line() { return (:reference, reference) }
+  measured = line.shape_of(fit.measured_cloud(datums))
+  if measured.is_near_line() { return (:measured, measured) }
+  none
+}
+
+// However the other points are bent, two frames with the same datums get the same movement.
+pub proof fn only_datums_matter(a: [Point], b: [Point]) {
+  require differ_only_outside_datums(a, b)
+
+  claim if align(a) returns first and align(b) returns second {
+    identical(first.movement, second.movement)
+  }
+
+  same_datums(a, b)
+}
+
+spec fn differ_only_outside_datums(a: [Point], b: [Point]) -> Bool {
+  a.size == b.size and every i in 0..a.size {
+    identical(a[i], b[i]) or (a[i].weight is none and b[i].weight is none)
+  }
+}
+
+proof fn same_datums(a: [Point], b: [Point]) {
+  require differ_only_outside_datums(a, b)
+
+  claim identical(a.filter_map(point => as_datum(point)), b.filter_map(point => as_datum(point)))
+
+  if a.size > 0 { same_datums(a[..a.size - 1], b[..b.size - 1]) }
+}

@@ -1,0 +1,83 @@
+import random
+import vectors { vec3 }
+import ./samples { floor, random_pose, random_vector, random_weight, towers }
+
+// Returns an undamaged frame, whose datums have a weight of 1.
+fn frame(datums: [Vector], others: [Vector] = []) -> List<Point> {
+  all = copy datums + others
+  List.filled_by(all.size, i => Point {
+    name: "p{i}",
+    measured: all[i],
+    reference: all[i],
+    weight: if i < datums.size { 1.0 } else { none },
+  })
+}
+
+// Puts the frame somewhere in the shop, and adds up to `noise` to each measurement.
+fn measure(edit points: List<Point>, edit rng: random.Rng, noise: F64) {
+  pose = random_pose(edit rng)
+  for edit point in points {
+    point.measured = pose.transform_point(point.measured + random_vector(edit rng, noise))
+  }
+}
+
+test "damage shows at its full size along the reference's axes, and nowhere else" (seed: u64) {
+  var rng = random.new(seed), points = frame(floor, towers)
+  damage = random_vector(edit rng, 300.0)
+  points[5].measured += damage
+  for edit point in points[..4] { point.weight = random_weight(edit rng) }
+  measure(edit points, edit rng, 0.0)
+
+  for i, residual in align(points).residuals {
+    expect (residual.gap - if i == 5 { damage } else { Vector.zero() }).length() <= 1e-8
+  }
+}
+
+test "a datum with three times the weight keeps a third of the gap" {
+  (left, right) = (vec3(0.0, -500.0, 0.0), vec3(0.0, 500.0, 0.0))
+  var points = frame([left, right, vec3(900.0, 0.0, 0.0), vec3(-900.0, 0.0, 0.0)])
+  points[0].weight = 3.0
+  for edit point in points[2..] { point.weight = 1e-6 }
+  points[1].measured += vec3(0.0, 2.0, 0.0)
+
+  residuals = align(points).residuals
+  expect residuals[0].gap.y.is_near(-0.5, 1e-5) and residuals[1].gap.y.is_near(1.5, 1e-5)
+}
+
+test "fewer than three datums are refused, however many other points there are" {
+  count = each(0..3)
+  expect align(frame(floor[..count], towers)) fails :too_few_datums(_)
+}
+
+const rail: List<Vector> = [vec3(0.0, 0.0, 0.0), vec3(1000.0, 2.0, 0.0), vec3(3000.0, 0.0, 1.0)]
+
+test "datums near a line are refused, whatever their weights and the other points" (seed: u64) {
+  var rng = random.new(seed), points = frame(rail, towers)
+  for edit point in points[..3] { point.weight = F64.from_decimal(1, rng.between(-9, 9)) }
+  measure(edit points, edit rng, 1.0)
+  expect align(points) fails :near_line(:reference, _)
+}
+
+test "a line in the measurements alone is refused" {
+  var points = frame(floor[..3])
+  for i, position in rail { points[i].measured = position }
+  expect align(points) fails :near_line(:measured, _)
+}
+
+test "weights that leave the rotation to datums near a line are refused" {
+  var points = frame(rail + towers)
+  _ = align(points)
+  for edit point in points[..3] { point.weight = 1e6 }
+  expect align(points) fails :weighted_onto_line(:reference, _)
+}
+
+test "swapped names that leave the rotation open are refused" {
+  var points = frame([
+    vec3(0.0, 0.0, 0.0),
+    vec3(900.0, 0.0, 0.0),
+    vec3(900.0, 900.0, 0.0),
+    vec3(0.0, 900.0, 0.0),
+  ])
+  (points[0].measured, points[1].measured) = (points[1].reference, points[0].reference)
+  expect align(points) fails :no_single_fit
+}
