@@ -1,6 +1,7 @@
 // Decides whether the datums can be trusted to place the frame, and finds each point's residual.
 import ./fit { Datum }
 import ./line { Shape }
+import ./mirror
 import ./movement { Movement, Vector }
 import ./point_file { Kind }
 import ./survey { Point }
@@ -14,6 +15,7 @@ pub type Refusal =
   | too_few_datums(Int)
   | near_line(Kind, Shape)
   | weighted_onto_line(Kind, Shape)
+  | mirrored_datums(mirror.Evidence)
   | no_single_fit
 
 pub fn align(points: [Point]) -> Alignment {
@@ -39,6 +41,10 @@ pub fn align(points: [Point]) -> Alignment {
   if line_refusal(datums) is some(refusal) { fail refusal }
 
   found = fit.best(datums)
+  verdict = mirror.verdict(points, datums, found.movement)
+  if verdict is :shown_by_datums(evidence) { fail Refusal.mirrored_datums(evidence) }
+
+  // This comes second, since a symmetric mirror image has no single fit either.
   if not found.is_unique { fail Refusal.no_single_fit }
 
   movement = found.movement

@@ -81,3 +81,98 @@ test "swapped names that leave the rotation open are refused" {
   (points[0].measured, points[1].measured) = (points[1].reference, points[0].reference)
   expect align(points) fails :no_single_fit
 }
+
+type Slip = x_backward | y_backward | z_backward | x_and_y_swapped
+
+fn record_with(edit points: List<Point>, slip: Slip) {
+  for edit point in points {
+    Vector { x, y, z } = point.measured
+    point.measured = match slip {
+      :x_backward => vec3(-x, y, z)
+      :y_backward => vec3(x, -y, z)
+      :z_backward => vec3(x, y, -z)
+      :x_and_y_swapped => vec3(y, x, z)
+    }
+  }
+}
+
+test "mirrored datums are refused, even with noise and a bent one" (seed: u64, slip: Slip) {
+  var rng = random.new(seed), points = frame(floor + towers)
+  for edit point in points { point.weight = random_weight(edit rng) }
+  points[rng.below(6)].measured += random_vector(edit rng, 20.0)
+  measure(edit points, edit rng, 1.0)
+  _ = align(points)
+
+  record_with(edit points, slip)
+  expect align(points) fails :mirrored_datums(_)
+}
+
+test "two axes backward are only a half turn" {
+  var points = frame(floor + towers)
+  record_with(edit points, :x_backward)
+  record_with(edit points, :z_backward)
+  expect align(points).residuals.all(residual => residual.gap.length() <= 1e-8)
+}
+
+test "a mirrored regular tetrahedron is called a mirror image" {
+  corners = [
+    vec3(1.0, 1.0, 1.0),
+    vec3(1.0, -1.0, -1.0),
+    vec3(-1.0, 1.0, -1.0),
+    vec3(-1.0, -1.0, 1.0),
+  ]
+  var points = frame(corners.map(corner => corner * 500.0))
+  record_with(edit points, :y_backward)
+  expect align(points) fails :mirrored_datums(_)
+}
+
+test "a sloppy light datum doesn't hide a mirror image" {
+  var points = frame(floor + [vec3(900.0, 0.0, 30.0), vec3(400.0, 0.0, 0.0)])
+  points[5].weight = 0.001
+  points[5].measured += vec3(60.0, 0.0, 0.0)
+  record_with(edit points, :z_backward)
+  expect align(points) fails :mirrored_datums(_)
+}
+
+test "noise in heavy flat datums doesn't hide a mirror image" {
+  var points = frame(floor + towers[..1])
+  for edit point in points[..4] { point.weight = 1e8 }
+  points[0].measured += vec3(1.0, 0.0, 0.0)
+  record_with(edit points, :z_backward)
+  expect align(points) fails :mirrored_datums(_)
+}
+
+type FlatCount = Int where 3 <= it <= 4
+
+test "noisy datums in or near one plane are accepted, the right way up" (
+  seed: u64,
+  count: FlatCount,
+  is_exactly_flat: Bool,
+) {
+  var rng = random.new(seed)
+  datums = floor[..count].map(
+    corner => corner + random_vector(edit rng, if is_exactly_flat { 0.0 } else { 2.0 })
+  )
+  var points = frame(datums, towers)
+  for edit point in points[..count] { point.weight = random_weight(edit rng) }
+  measure(edit points, edit rng, 1.0)
+  expect align(points).residuals.all(residual => residual.gap.length() <= 10.0)
+}
+
+test "a bent datum in a flat reference isn't a mirror image" {
+  var points = frame(floor)
+  points[each(0..4)].measured += vec3(0.0, 0.0, each(-80.0, 80.0))
+  _ = align(points)
+}
+
+test "a twist that's reversed is a mirror image only beyond ordinary error" {
+  height: F64 = each(0.1, 2.4, 2.6, 40.0)
+  var points = frame([
+    vec3(900.0, 500.0, height),
+    vec3(900.0, -500.0, -height),
+    vec3(-900.0, -500.0, height),
+    vec3(-900.0, 500.0, -height),
+  ])
+  record_with(edit points, :z_backward)
+  if height < 2.5 { _ = align(points) } else { expect align(points) fails :mirrored_datums(_) }
+}

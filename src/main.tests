@@ -65,6 +65,23 @@ test "a refusal explains itself, exits with 1 and prints no numbers" with scenar
   })
 }
 
+test "a mirror image is refused and explained" with scenarios {
+  backward = """
+    name,x,y,z,weight
+    front left,0,-450,0,1
+    front right,0,450,0,1
+    rear left,1800,-500,0,1
+    tower left,-600,-550,-620,1
+    """
+  with_tool(() => {
+    expect gauge(backward) == failure(1, """
+      the measured datums are a mirror image of the reference, which no turn or shift can undo.
+      The best fit leaves a datum 533.80 mm off, but mirrored they're all within 0.00 mm.
+      Check whether an axis was recorded backward, two axes were swapped, or left and right were.
+      """)
+  })
+}
+
 test "a mistake in the command or a file exits with 2" with scenarios {
   with_tool(() => {
     expect run_command("bent.csv").exit_code == 2

@@ -39,6 +39,9 @@ fn signed(number: F64) -> Text {
   if number.round_to(2) > 0.0 { "+{fixed(number)}" } else { fixed(number) }
 }
 
+const mirror_advice =
+  "Check whether an axis was recorded backward, two axes were swapped, or left and right were."
+
 // The first line says what's wrong, and the rest says what to do about it.
 pub fn explain(refusal: Refusal) -> Text {
   match refusal {
@@ -55,6 +58,11 @@ pub fn explain(refusal: Refusal) -> Text {
       the {kind.name} datums with the most weight lie very near one line, so they can't fix the rotation.
       {describe(shape)}
       Give more weight to a datum well to one side of that line.
+      """
+    :mirrored_datums(evidence) => """
+      the measured datums are a mirror image of the reference, which no turn or shift can undo.
+      The best fit leaves a datum {fixed(evidence.rigid)} mm off, but mirrored they're all within {fixed(evidence.mirrored)} mm.
+      {mirror_advice}
       """
     :no_single_fit => """
       the datums fit many rotations equally well.
