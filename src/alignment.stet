@@ -9,13 +9,14 @@ import ./survey { Point }
 // `gap` runs from where the point should be to where it is, along the reference's axes.
 pub data Residual { point: Point, gap: Vector }
 
-pub data Alignment { movement: Movement, residuals: List<Residual> }
+pub data Alignment { movement: Movement, residuals: List<Residual>, may_be_mirrored: Bool }
 
 pub type Refusal =
   | too_few_datums(Int)
   | near_line(Kind, Shape)
   | weighted_onto_line(Kind, Shape)
   | mirrored_datums(mirror.Evidence)
+  | mirrored_points(count: Int)
   | no_single_fit
 
 pub fn align(points: [Point]) -> Alignment {
@@ -41,8 +42,12 @@ pub fn align(points: [Point]) -> Alignment {
   if line_refusal(datums) is some(refusal) { fail refusal }
 
   found = fit.best(datums)
-  verdict = mirror.verdict(points, datums, found.movement)
-  if verdict is :shown_by_datums(evidence) { fail Refusal.mirrored_datums(evidence) }
+  may_be_mirrored = match mirror.verdict(points, datums, found.movement) {
+    :not_mirrored => false
+    :doubtful => true
+    :shown_by_datums(evidence) => fail Refusal.mirrored_datums(evidence)
+    :shown_by_other_points(count) => fail Refusal.mirrored_points(count)
+  }
 
   // This comes second, since a symmetric mirror image has no single fit either.
   if not found.is_unique { fail Refusal.no_single_fit }
@@ -50,7 +55,7 @@ pub fn align(points: [Point]) -> Alignment {
   movement = found.movement
   residuals =
     points.map(point => Residual { point, gap: movement.apply(point.measured) - point.reference })
-  Alignment { movement, residuals }
+  Alignment { movement, residuals, may_be_mirrored }
 }
 
 fn datums_of(points: [Point]) -> List<Datum> { points.filter_map(point => as_datum(point)) }

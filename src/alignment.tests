@@ -176,3 +176,48 @@ test "a twist that's reversed is a mirror image only beyond ordinary error" {
   record_with(edit points, :z_backward)
   if height < 2.5 { _ = align(points) } else { expect align(points) fails :mirrored_datums(_) }
 }
+
+test "with flat datums, the other points show a mirror image" (
+  seed: u64,
+  count: FlatCount,
+  slip: Slip,
+) {
+  var rng = random.new(seed), points = frame(floor[..count], towers)
+  points[count].measured += random_vector(edit rng, 60.0)
+  measure(edit points, edit rng, 1.0)
+  expect not align(points).may_be_mirrored
+
+  record_with(edit points, slip)
+  expect align(points) fails :mirrored_points(2)
+}
+
+test "a frame that's all in one plane is accepted, even with an axis backward" (
+  seed: u64,
+  slip: Slip,
+) {
+  var rng = random.new(seed), points = frame(floor[..3], floor[3..])
+  measure(edit points, edit rng, 0.0)
+  record_with(edit points, slip)
+  aligned = align(points)
+  expect not aligned.may_be_mirrored
+    and aligned.residuals.all(residual => residual.gap.length() <= 1e-8)
+}
+
+// Returns a frame whose rail ends have sagged to as far below the floor as they should be above it.
+fn sagged(height: F64, datums: [Vector], sound: [Vector]) -> List<Point> {
+  var points =
+    frame(datums, copy sound + [vec3(-1200.0, -400.0, height), vec3(-1200.0, 400.0, height)])
+  for edit point in points[points.size - 2..] { point.measured -= vec3(0.0, 0.0, 2.0 * height) }
+  points
+}
+
+test "damage that looks mirrored only gets a warning, unless it's over 100 mm" {
+  expect align(sagged(49.0, floor, [])).may_be_mirrored
+  expect align(sagged(51.0, floor, [])) fails :mirrored_points(2)
+}
+
+test "sound points or datums off the plane show that such damage is real" {
+  expect align(sagged(200.0, floor, towers[..1])).may_be_mirrored
+  expect not align(sagged(200.0, floor, towers)).may_be_mirrored
+  expect not align(sagged(200.0, floor + towers[..1], [])).may_be_mirrored
+}

@@ -82,6 +82,24 @@ test "a mirror image is refused and explained" with scenarios {
   })
 }
 
+test "with flat datums, one mirrored point gets a warning and two get a refusal" with scenarios {
+  backward = bent.replace("932", "-320")
+  with_tool(() => {
+    warned = gauge(backward)
+    expect warned.exit_code == 0 and warned.stdout.ends_with("""
+      Warning: the datums can't rule out a mirror image, and one would explain some of these gaps.
+      Check whether an axis was recorded backward, two axes were swapped, or left and right were.
+
+      """)
+    expect gauge("{backward}\ntower left,650,-400,-320,") == failure(1, """
+      the measurements are a mirror image of the reference, which no turn or shift can undo.
+      The datums alone can't show that, but 2 points lie where their mirror images would.
+      Check whether an axis was recorded backward, two axes were swapped, or left and right were.
+      If the damage is real, add a sound datum well above or below the plane of the others.
+      """)
+  })
+}
+
 test "a mistake in the command or a file exits with 2" with scenarios {
   with_tool(() => {
     expect run_command("bent.csv").exit_code == 2

@@ -12,6 +12,9 @@ import ./survey { Point }
 // In millimeters. A gap this small may be ordinary error, so it's no evidence of a mirror image.
 const ordinary_gap = 5.0
 
+// A crash can push a few points to where their mirror images would be, but hardly from this far.
+const large_gap = 100.0
+
 // One fit is clearly better than the other if it makes a gap this many times smaller.
 const clear_ratio = 3.0
 
@@ -21,7 +24,11 @@ data Gaps { weight: Weight?, rigid: F64, mirrored: F64 }
 // The largest gap at a datum after each fit.
 pub data Evidence { rigid: F64, mirrored: F64 }
 
-pub type Verdict = not_mirrored | shown_by_datums(Evidence)
+pub type Verdict =
+  | not_mirrored
+  | doubtful
+  | shown_by_datums(Evidence)
+  | shown_by_other_points(count: Int)
 
 // `rigid` is the best fit of `datums`, which are those among `points`.
 pub fn verdict(points: [Point], datums: [Datum], rigid: Movement) -> Verdict {
@@ -42,13 +49,34 @@ fn judge(gaps: [Gaps]) -> Verdict {
   // A frame whose points are all within 5 mm is never called a mirror image.
   claim if gaps.all(gap => gap.rigid <= 5.0) { result is :not_mirrored }
 
+  // However one point is bent, that alone isn't enough to refuse a frame whose datums fit.
+  claim if result is :shown_by_other_points(_) { gaps.count(gap => gap.rigid > 100.0) >= 2 }
+  claim if result is :shown_by_datums(_) {
+    gaps.any(gap => gap.weight is not none and not (gap.rigid <= 5.0))
+  }
+
   rigid = datum_misfit(gaps, gap => gap.rigid)
   mirrored = datum_misfit(gaps, gap => gap.mirrored)
   if mirrored.is_clearly_below(rigid) {
     return :shown_by_datums(Evidence { rigid: rigid.worst, mirrored: mirrored.worst })
   }
 
-  :not_mirrored
+  if rigid.is_clearly_below(mirrored) { :not_mirrored } else { judge_by_points(gaps) }
+}
+
+// Datums that share a plane fit just as well with an axis backward, by turning the frame over. Then
+// only the points off that plane can tell. Any of them may be damaged, so it takes several to
+// refuse.
+fn judge_by_points(gaps: [Gaps]) -> Verdict {
+  against = gaps.count(gap => is_clearly_smaller(gap.rigid, gap.mirrored))
+  in_favor = gaps.filter(gap => is_clearly_smaller(gap.mirrored, gap.rigid))
+  strongly = in_favor.count(gap => gap.rigid > large_gap)
+  if strongly >= 2 and strongly > 2 * against { return :shown_by_other_points(in_favor.size) }
+  if in_favor.size > against { :doubtful } else { :not_mirrored }
+}
+
+fn is_clearly_smaller(gap: F64, other: F64) -> Bool {
+  other > ordinary_gap and gap * clear_ratio < other
 }
 
 // `weighted` is the root of the weighted sum of squared gaps.

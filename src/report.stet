@@ -29,6 +29,13 @@ fn notes(alignment: Alignment, unmeasured: [Text]) -> List<Text> {
     "Largest gap: {fixed(worst.gap.length())} mm, at {worst.point.name}.",
   ]
   if not unmeasured.is_empty() { lines.push("Not measured: {unmeasured.join(", ")}.") }
+  if alignment.may_be_mirrored {
+    lines.push(
+      "Warning: the datums can't rule out a mirror image, and one would explain some of these gaps."
+    )
+    lines.push(mirror_advice)
+  }
+
   lines
 }
 
@@ -63,6 +70,12 @@ pub fn explain(refusal: Refusal) -> Text {
       the measured datums are a mirror image of the reference, which no turn or shift can undo.
       The best fit leaves a datum {fixed(evidence.rigid)} mm off, but mirrored they're all within {fixed(evidence.mirrored)} mm.
       {mirror_advice}
+      """
+    :mirrored_points(count) => """
+      the measurements are a mirror image of the reference, which no turn or shift can undo.
+      The datums alone can't show that, but {count} points lie where their mirror images would.
+      {mirror_advice}
+      If the damage is real, add a sound datum well above or below the plane of the others.
       """
     :no_single_fit => """
       the datums fit many rotations equally well.
