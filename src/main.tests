@@ -51,6 +51,20 @@ test "reports each gap along the reference's axes" with scenarios {
   })
 }
 
+test "a datum that's over 3 mm off gets a warning" with scenarios {
+  // The front datums are too far apart, and share the excess.
+  with_tool(() => {
+    expect not gauge(bent.replace("550,", "553,").replace("-350,", "-353,")).stdout
+      .contains("Warning")
+    warned = gauge(bent.replace("550,", "553.1,").replace("-350,", "-353.1,"))
+    expect warned.exit_code == 0 and warned.stdout.ends_with("""
+      Warning: datum front left is 3.10 mm off, so the fit may be skewed.
+      Check the datums for damage or swapped names, and that both files are in mm.
+
+      """)
+  })
+}
+
 test "a refusal explains itself, exits with 1 and prints no numbers" with scenarios {
   with_tool(() => {
     expect gauge(bent.replace(",0.5", ",")) == failure(1, """

@@ -4,31 +4,49 @@ import unicode
 import ./alignment { Alignment, Refusal, Residual }
 import ./line { Shape }
 
+// In millimeters. It's the customary tolerance for a body's dimensions.
+const datum_tolerance = 3.0
+
 pub fn text(alignment: Alignment, unmeasured: [Text]) -> Text {
   var rows: List<List<Text>> = [["Point", "Datum weight", "dx", "dy", "dz", "Overall"]]
   for residual in alignment.residuals { rows.push(cells(residual)) }
 
   var report = unicode.format_table(rows, [:left, :right, :right, :right, :right, :right]) + "\n"
-  for note in notes(alignment, unmeasured) { report.add("{printf.replace_control_chars(note)}\n") }
+  for note in notes(alignment, unmeasured) + warnings(alignment) {
+    report.add("{printf.replace_control_chars(note)}\n")
+  }
+
   report
 }
 
 fn cells(residual: Residual) -> List<Text> {
   Residual { point, gap } = residual
   weight = point.weight.map(number => number.without_exponent()) else "-"
-  [point.name, weight, signed(gap.x), signed(gap.y), signed(gap.z), fixed(gap.length())]
+  [point.name, weight, signed(gap.x), signed(gap.y), signed(gap.z), fixed(overall(residual))]
 }
 
 fn notes(alignment: Alignment, unmeasured: [Text]) -> List<Text> {
-  worst = alignment.residuals.max_by(residual => residual.gap.length().round_to(2))
-    else panic("an alignment has datums")
+  worst = largest(alignment.residuals)
   shift = alignment.movement.shift
   var lines: List<Text> = [
     "Gaps are in mm: measured minus reference, along the reference's axes.",
     "Fit: turned {fixed(alignment.movement.rotation.degrees())} degrees, then shifted ({signed(shift.x)}, {signed(shift.y)}, {signed(shift.z)}) mm.",
-    "Largest gap: {fixed(worst.gap.length())} mm, at {worst.point.name}.",
+    "Largest gap: {fixed(overall(worst))} mm, at {worst.point.name}.",
   ]
   if not unmeasured.is_empty() { lines.push("Not measured: {unmeasured.join(", ")}.") }
+  lines
+}
+
+fn warnings(alignment: Alignment) -> List<Text> {
+  var lines = List<Text>()
+  datum = largest(alignment.residuals.filter(residual => residual.point.weight is not none))
+  if overall(datum) > datum_tolerance {
+    lines.push(
+      "Warning: datum {datum.point.name} is {fixed(overall(datum))} mm off, so the fit may be skewed."
+    )
+    lines.push("Check the datums for damage or swapped names, and that both files are in mm.")
+  }
+
   if alignment.may_be_mirrored {
     lines.push(
       "Warning: the datums can't rule out a mirror image, and one would explain some of these gaps."
@@ -37,6 +55,13 @@ fn notes(alignment: Alignment, unmeasured: [Text]) -> List<Text> {
   }
 
   lines
+}
+
+// It's rounded as it's shown, so that digits nobody can see don't break a tie or cause a warning.
+fn overall(residual: Residual) -> F64 { residual.gap.length().round_to(2) }
+
+fn largest(residuals: [Residual]) -> Residual {
+  residuals.max_by(residual => overall(residual)) else panic("an alignment has datums")
 }
 
 // Rounding first keeps a tiny negative number from showing as -0.00.
