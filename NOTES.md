@@ -18,3 +18,27 @@
 4. Every point that I measured is reported, against the reference point of the same name.
 5. If my datums can't fix the rotation, as when they lie along one line, I get no numbers.
 6. A clear mirror image is refused and explained, but good datums that share a plane are accepted.
+
+## Other rules
+
+- Names are compared exactly, apart from spaces around them, since body charts often use `A` and `a`
+  for the two sides. A name may appear once in each file.
+- Columns may be in any order and any case. Other columns and blank rows are ignored. The files have
+  to be UTF-8.
+- A weight above 0 in the reference is refused, which also catches files given in the wrong order.
+- Coordinates may be from -1e9 to 1e9, and weights from 1e-9 to 1e9, so that the arithmetic stays
+  accurate. There's no limit on the number of points.
+- Rows are in the measured file's order. Reference points that weren't measured are listed below them.
+- Datums are very near a line if their leverage is under 1% of their length, or under 1 mm. Leverage
+  is Σwd² / Σwd, where d is a datum's distance from a principal axis and w is its weight. They have
+  to pass for each axis in both files, both with their weights and with equal ones.
+- Datums are clearly mirrored if the fit leaves one over 5 mm off, and a mirrored fit cuts their
+  largest gap, or their weighted root mean square, to under a third.
+- If the datums clearly favor neither fit, each point favors one if the other leaves it over 5 mm
+  off and over three times as far. The frame is refused if at least two that favor the mirror are
+  over 100 mm off, and they outnumber those against it by more than two to one. Otherwise a majority
+  for the mirror gets a warning.
+- If two datums outweigh the rest by roughly 1e8 or more, rounding could decide the rotation about
+  their line, and they're refused as having many equal fits.
+- A datum that's over 3 mm off after the fit gets a warning. Warnings end the report, and the exit
+  code stays 0.
