@@ -51,6 +51,24 @@ test "reports each gap along the reference's axes" with scenarios {
   })
 }
 
+const readme: [u8] = embed "../README.md"
+const example = embed "../example/"
+
+test "the example prints just the report that README.md shows" with scenarios {
+  // The command and its report make up one indented block.
+  (_, some(rest)) = readme.utf8_lossy().cut_text("\n    $ tmp/main ") else panic("it has a command")
+  lines = rest.lines()
+  end = 1
+    + (lines[1..].find_where(line => not line.is_empty() and not line.starts_with("    "))
+      else panic("some words follow the report"))
+  shown = lines[1..end].map(line => line.trim_prefix("    ")).join("\n")
+
+  with_tool(() => {
+    for (name, bytes) in example { write_file("example/{name}", bytes) }
+    expect run_command(lines[0]) == CommandResult { stdout: shown }
+  })
+}
+
 test "a datum that's over 3 mm off gets a warning" with scenarios {
   // The front datums are too far apart, and share the excess.
   with_tool(() => {
