@@ -221,3 +221,22 @@ test "sound points or datums off the plane show that such damage is real" {
   expect not align(sagged(200.0, floor, towers)).may_be_mirrored
   expect not align(sagged(200.0, floor + towers[..1], [])).may_be_mirrored
 }
+
+test "a sound frame isn't called a mirror image when rounding decides both fits" (seed: u64) {
+  var rng = random.new(seed), points = frame(floor[..3], towers)
+  for edit point in points[..2] { point.weight = 1e9 }
+  points[2].weight = 1e-7
+  measure(edit points, edit rng, 0.0)
+  expect align(points) fails :no_single_fit
+}
+
+test "one of many equal mirrored fits is no evidence" {
+  // These datums fit just as well reflected in any plane through the x axis, so some mirrored fit
+  // would explain any swing about that axis.
+  bar = [vec3(50.0, 2.0, 0.0), vec3(50.0, -2.0, 0.0), vec3(-50.0, 0.0, 2.0), vec3(-50.0, 0.0, -2.0)]
+  var points = frame(bar, towers)
+  slip: Slip = each(:y_backward, :z_backward)
+  var swung = copy points[4..]
+  record_with(edit swung, slip)
+  expect not align(copy points[..4] + swung).may_be_mirrored
+}

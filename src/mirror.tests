@@ -1,0 +1,86 @@
+// Each tolerance in NOTES.md is tried from both sides. alignment.tests tries whole frames.
+
+// These take a point's gap after the best fit, and then after the mirrored one.
+fn datum(rigid: F64, mirrored: F64, weight: Weight = 1.0) -> Gaps {
+  Gaps { weight, rigid, mirrored }
+}
+
+fn others(count: Int, rigid: F64, mirrored: F64) -> List<Gaps> {
+  List.filled(count, Gaps { weight: none, rigid, mirrored })
+}
+
+// Datums that share a plane fit just as well either way.
+const flat = List.filled(3, datum(1.0, 1.0))
+
+// It's heavy enough to decide the weighted measure, which leaves the verdict to the largest gap.
+const anchor = datum(1.0, 1.0, 1e6)
+
+test "datums are mirrored if their largest gap is cut to under a third" {
+  expect judge([anchor, datum(30.0, 9.99)])
+    == :shown_by_datums(Evidence { rigid: 30.0, mirrored: 9.99 })
+  expect judge([anchor, datum(30.0, 10.0)]) == :not_mirrored
+  expect judge([datum(30.0, 0.0), datum(10.0, 9.99), anchor]) is :shown_by_datums(_)
+  expect judge([datum(30.0, 0.0), datum(10.0, 10.0), anchor]) == :doubtful
+}
+
+test "datums are mirrored if their weighted root mean square is cut to under a third" {
+  // At a relative weight of 1/32, the sums of squares are 900 + 112.5 and 112.5, or nine to one.
+  scale: F64 = each(1e-6, 1.0, 1e9)
+  explained = datum(30.0, 0.0, scale)
+  expect judge([explained, datum(60.0, 60.0, scale / 32.1)])
+    == :shown_by_datums(Evidence { rigid: 60.0, mirrored: 60.0 })
+  expect judge([explained, datum(60.0, 60.0, scale / 31.9)]) == :doubtful
+}
+
+test "a gap is only evidence if it's over 5 mm" {
+  expect judge([datum(5.0, 0.0)]) == :not_mirrored
+  expect judge([datum(5.01, 0.0)]) is :shown_by_datums(_)
+  expect judge(flat + others(1, 5.0, 0.0)) == :not_mirrored
+  expect judge(flat + others(1, 5.01, 0.0)) == :doubtful
+}
+
+test "other points can't overrule datums that are clearly mirrored" {
+  expect judge(others(9, 0.0, 900.0) + [datum(30.0, 0.0)])
+    == :shown_by_datums(Evidence { rigid: 30.0, mirrored: 0.0 })
+}
+
+test "other points only count if the datums don't clearly favor the plain fit" {
+  mirrored = others(9, 900.0, 0.0)
+  expect judge([anchor, datum(9.99, 30.0)] + mirrored) == :not_mirrored
+  expect judge([anchor, datum(10.0, 30.0)] + mirrored) == :shown_by_other_points(9)
+  expect judge([datum(0.0, 30.0), datum(60.0, 60.0, 1.0 / 32.1)] + mirrored) == :not_mirrored
+  expect judge([datum(0.0, 30.0), datum(60.0, 60.0, 1.0 / 31.9)] + mirrored)
+    == :shown_by_other_points(9)
+  expect judge([datum(0.0, 5.01)] + mirrored) == :not_mirrored
+  expect judge([datum(0.0, 5.0)] + mirrored) == :shown_by_other_points(9)
+}
+
+test "a point favors a fit if the other leaves it over three times as far" {
+  expect judge(flat + others(2, 300.0, 99.9)) == :shown_by_other_points(2)
+  expect judge(flat + others(2, 300.0, 100.0)) == :not_mirrored
+  expect judge(flat + others(2, 900.0, 0.0) + others(2, 99.9, 300.0)) == :not_mirrored
+  expect judge(flat + others(2, 900.0, 0.0) + others(2, 100.0, 300.0)) == :shown_by_other_points(2)
+}
+
+test "a refusal takes two points that are over 100 mm off" {
+  expect judge(flat + others(2, 100.01, 0.0)) == :shown_by_other_points(2)
+  expect judge(flat + others(1, 100.01, 0.0) + others(9, 100.0, 0.0)) == :doubtful
+}
+
+// `far` and `near` favor the mirror, from over and under 100 mm.
+fn vote(far: Int, near: Int, against: Int) -> Verdict {
+  judge(flat + others(far, 900.0, 0.0) + others(near, 50.0, 0.0) + others(against, 0.0, 50.0))
+}
+
+// A refusal takes more than two to one, and a warning takes a majority.
+test vote {
+  2, 0, 1     => :doubtful
+  3, 0, 1     => :shown_by_other_points(3)
+  200, 0, 100 => :doubtful
+  201, 0, 100 => :shown_by_other_points(201)
+  2, 9, 1     => :doubtful
+  3, 9, 1     => :shown_by_other_points(12)
+  50, 50, 100 => :not_mirrored
+  50, 51, 100 => :doubtful
+  0, 0, 0     => :not_mirrored
+}
