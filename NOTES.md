@@ -32,12 +32,14 @@
 - Datums are very near a line if their leverage is under 1% of their length, or under 1 mm. Leverage
   is Σwd² / Σwd, where d is a datum's distance from a principal axis and w is its weight. They have
   to pass for each axis in both files, both with their weights and with equal ones.
-- Datums are clearly mirrored if the fit leaves one over 5 mm off, and a mirrored fit cuts their
-  largest gap, or their weighted root mean square, to under a third.
-- If the datums clearly favor neither fit, each point favors one if the other leaves it over 5 mm
-  off and over three times as far. The frame is refused if at least two that favor the mirror are
-  over 100 mm off, and they outnumber those against it by more than two to one. Otherwise a majority
-  for the mirror gets a warning.
+- A point favors the plain fit or the mirrored one if the other leaves it over 5 mm off and over
+  three times as far. The datums clearly favor a fit if one of them favors it, and it cuts their
+  largest gap, or their weighted root mean square, to under a third of the other fit's. If they
+  clearly favor the mirror, the frame is refused.
+- If the datums clearly favor neither fit, the frame is refused if at least two points that favor
+  the mirror are over 100 mm off, and they outnumber those against it by more than two to one.
+  Otherwise a majority for the mirror gets a warning.
+- If many mirrored fits are equally good, none of them counts as evidence.
 - If two datums outweigh the rest by roughly 1e8 or more, rounding could decide the rotation about
   their line, and they're refused as having many equal fits.
 - A datum that's over 3 mm off after the fit gets a warning. Warnings end the report, and the exit

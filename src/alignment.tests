@@ -165,16 +165,40 @@ test "a bent datum in a flat reference isn't a mirror image" {
   _ = align(points)
 }
 
-test "a twist that's reversed is a mirror image only beyond ordinary error" {
-  height: F64 = each(0.1, 2.4, 2.6, 40.0)
-  var points = frame([
+// Returns four datums that are within `height` of one plane.
+fn twisted(height: F64) -> List<Vector> {
+  [
     vec3(900.0, 500.0, height),
     vec3(900.0, -500.0, -height),
     vec3(-900.0, -500.0, height),
     vec3(-900.0, 500.0, -height),
-  ])
+  ]
+}
+
+test "a twist that's reversed is a mirror image only beyond ordinary error" {
+  height: F64 = each(0.1, 2.4, 2.6, 40.0)
+  var points = frame(twisted(height))
   record_with(edit points, :z_backward)
   if height < 2.5 { _ = align(points) } else { expect align(points) fails :mirrored_datums(_) }
+}
+
+// Errors of 1 mm have reversed this floor's slight twist, and its light fifth datum is 6 mm off.
+fn noisy_floor_with_sloppy_datum() -> List<Point> {
+  var points = frame(twisted(0.5) + [Vector.zero()], towers)
+  for i, position in twisted(-0.5) { points[i].measured = position }
+  points[4].weight = 0.01
+  points[4].measured += vec3(6.0, 0.0, 0.0)
+  points
+}
+
+test "a sloppy light datum doesn't turn the noise in flat ones into a mirror image" {
+  expect not align(noisy_floor_with_sloppy_datum()).may_be_mirrored
+}
+
+test "a sloppy light datum doesn't let the noise in flat ones rule out a mirror image" {
+  var points = noisy_floor_with_sloppy_datum()
+  record_with(edit points, each(Slip.all))
+  expect align(points) fails :mirrored_points(2)
 }
 
 test "with flat datums, the other points show a mirror image" (

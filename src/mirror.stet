@@ -57,23 +57,33 @@ fn judge(gaps: [Gaps]) -> Verdict {
 
   rigid = datum_misfit(gaps, gap => gap.rigid)
   mirrored = datum_misfit(gaps, gap => gap.mirrored)
-  if mirrored.is_clearly_below(rigid) {
+
+  // Some datum has to favor a fit by itself. Otherwise noise could decide the weighted measure.
+  if mirrored.is_clearly_below(rigid) and gaps.any(gap => gap.is_datum() and gap.favors_mirror()) {
     return :shown_by_datums(Evidence { rigid: rigid.worst, mirrored: mirrored.worst })
   }
 
-  if rigid.is_clearly_below(mirrored) { :not_mirrored } else { judge_by_points(gaps) }
+  if rigid.is_clearly_below(mirrored) and gaps.any(gap => gap.is_datum() and gap.favors_rigid()) {
+    return :not_mirrored
+  }
+
+  judge_by_points(gaps)
 }
 
 // Datums that share a plane fit just as well with an axis backward, by turning the frame over. Then
 // only the points off that plane can tell. Any of them may be damaged, so it takes several to
 // refuse.
 fn judge_by_points(gaps: [Gaps]) -> Verdict {
-  against = gaps.count(gap => is_clearly_smaller(gap.rigid, gap.mirrored))
-  in_favor = gaps.filter(gap => is_clearly_smaller(gap.mirrored, gap.rigid))
+  against = gaps.count(gap => gap.favors_rigid())
+  in_favor = gaps.filter(gap => gap.favors_mirror())
   strongly = in_favor.count(gap => gap.rigid > large_gap)
   if strongly >= 2 and strongly > 2 * against { return :shown_by_other_points(in_favor.size) }
   if in_favor.size > against { :doubtful } else { :not_mirrored }
 }
+
+fn Gaps.is_datum(self) -> Bool { @weight is not none }
+fn Gaps.favors_rigid(self) -> Bool { is_clearly_smaller(@rigid, @mirrored) }
+fn Gaps.favors_mirror(self) -> Bool { is_clearly_smaller(@mirrored, @rigid) }
 
 fn is_clearly_smaller(gap: F64, other: F64) -> Bool {
   other > ordinary_gap and gap * clear_ratio < other
@@ -96,6 +106,5 @@ fn datum_misfit(gaps: [Gaps], distance: fn(Gaps) -> F64) -> Misfit {
 // Either measure is enough. A sloppy light datum can hide a mirror image from the first, and the
 // noise in heavy flat datums can hide one from the second.
 fn Misfit.is_clearly_below(self, other: Misfit) -> Bool {
-  other.worst > ordinary_gap
-    and (@worst * clear_ratio < other.worst or @weighted * clear_ratio < other.weighted)
+  @worst * clear_ratio < other.worst or @weighted * clear_ratio < other.weighted
 }

@@ -39,6 +39,15 @@ test "a gap is only evidence if it's over 5 mm" {
   expect judge(flat + others(1, 5.01, 0.0)) == :doubtful
 }
 
+test "a datum that's as far off either way doesn't make smaller gaps count" {
+  sloppy = datum(6.0, 6.0, 1e-6)
+  expect judge([datum(5.0, 0.0), sloppy]) == :not_mirrored
+  expect judge([datum(5.0, 0.0), sloppy] + others(1, 50.0, 0.0)) == :doubtful
+  expect judge([datum(5.01, 0.0), sloppy]) is :shown_by_datums(_)
+  expect judge([datum(0.0, 5.0), sloppy] + others(2, 900.0, 0.0)) == :shown_by_other_points(2)
+  expect judge([datum(0.0, 5.01), sloppy] + others(2, 900.0, 0.0)) == :not_mirrored
+}
+
 test "other points can't overrule datums that are clearly mirrored" {
   expect judge(others(9, 0.0, 900.0) + [datum(30.0, 0.0)])
     == :shown_by_datums(Evidence { rigid: 30.0, mirrored: 0.0 })
