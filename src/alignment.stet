@@ -37,6 +37,17 @@ pub fn align(points: [Point]) -> Alignment {
     }
   }
 
+  // Small gaps never cause a word about a mirror image, and a plain mirror image gets no numbers.
+  claim if fails :mirrored_datums(_) | :mirrored_points(_) {
+    rigid = fit.best(datums_of(points)).movement
+    not mirror.datums_fit(points, rigid) or mirror.far_count(points, rigid) >= 2
+  }
+
+  claim if succeeds and mirror.all_fit(points, result.movement) { not result.may_be_mirrored }
+  claim if succeeds {
+    not mirror.is_plain_mirror(points, result.movement, mirror.mirrored_fit(datums_of(points)))
+  }
+
   datums = datums_of(points)
   if datums.size < 3 { fail Refusal.too_few_datums(datums.size) }
   if line_refusal(datums) is some(refusal) { fail refusal }

@@ -5,7 +5,7 @@
 // better.
 import vectors { vec3 }
 import ./cloud { Weight }
-import ./fit { Datum }
+import ./fit { Datum, Fit }
 import ./movement { Movement, Vector }
 import ./survey { Point }
 
@@ -32,14 +32,33 @@ pub type Verdict =
 
 // `rigid` is the best fit of `datums`, which are those among `points`.
 pub fn verdict(points: [Point], datums: [Datum], rigid: Movement) -> Verdict {
-  mirrored = fit.best(datums.map(datum => Datum { ..datum, measured: reversed(datum.measured) }))
+  claim if all_fit(points, rigid) { result is :not_mirrored }
+  claim if datums_fit(points, rigid) and far_count(points, rigid) < 2 { not is_refusal(result) }
+  claim if is_plain_mirror(points, rigid, mirrored_fit(datums)) { is_refusal(result) }
+
+  mirrored = mirrored_fit(datums)
   if not mirrored.is_unique { return :not_mirrored }  // An arbitrary fit is no evidence.
 
-  judge(points.map(point => Gaps {
+  gaps = points.map(point => Gaps {
     weight: point.weight,
     rigid: (rigid.apply(point.measured) - point.reference).length(),
     mirrored: (mirrored.movement.apply(reversed(point.measured)) - point.reference).length(),
-  }))
+  })
+
+  prove every i in 0..points.size {
+    identical(gaps[i].rigid, gap_after(rigid, points[i]))
+      and identical(gaps[i].mirrored, mirrored_gap_after(mirrored.movement, points[i]))
+      and identical(gaps[i].weight, points[i].weight)
+  }
+
+  prove gaps.count(gap => gap.rigid > 100.0) == far_count(points, rigid)
+
+  judge(gaps)
+}
+
+// Returns the best fit of the datums with an axis of their measurements reversed.
+pub fn mirrored_fit(datums: [Datum]) -> Fit {
+  fit.best(datums.map(datum => Datum { ..datum, measured: reversed(datum.measured) }))
 }
 
 // Any axis will do, since all mirror images are rotations of one another.
@@ -51,12 +70,43 @@ fn judge(gaps: [Gaps]) -> Verdict {
 
   // However one point is bent, that alone isn't enough to refuse a frame whose datums fit.
   claim if result is :shown_by_other_points(_) { gaps.count(gap => gap.rigid > 100.0) >= 2 }
+
+  // It's never even suspected unless it would cut some point's gap to under a third.
+  claim if result is not :not_mirrored {
+    gaps.any(gap => gap.rigid > 5.0 and gap.mirrored * 3.0 < gap.rigid)
+  }
+
   claim if result is :shown_by_datums(_) {
-    gaps.any(gap => gap.weight is not none and not (gap.rigid <= 5.0))
+    gaps.any(gap => gap.weight is not none and gap.rigid > 5.0 and gap.mirrored * 3.0 < gap.rigid)
+  }
+
+  // A mirror image that explains the datums, or else the whole frame, is never let through.
+  claim if gaps.all(gap => gap.weight is none or (gap.mirrored <= 5.0 and not gap.rigid.is_nan()))
+      and gaps.any(gap => gap.weight is not none and gap.rigid > 15.0) {
+    result is :shown_by_datums(_)
+  }
+
+  claim if gaps.all(gap => gap.mirrored <= 5.0) and gaps.count(gap => gap.rigid > 100.0) >= 2 {
+    is_refusal(result)
   }
 
   rigid = datum_misfit(gaps, gap => gap.rigid)
   mirrored = datum_misfit(gaps, gap => gap.mirrored)
+  spec datums_match =
+    gaps.all(gap => gap.weight is none or (gap.mirrored <= 5.0 and not gap.rigid.is_nan()))
+  prove if datums_match { mirrored.worst <= 5.0 }
+  prove if datums_match { not rigid.worst.is_nan() }
+  prove if datums_match and gaps.any(gap => gap.weight is not none and gap.rigid > 15.0) {
+    rigid.worst > 15.0
+  }
+
+  prove every gap in gaps {
+    if gap.mirrored <= 5.0 and gap.rigid > 15.0 { gap.favors_mirror() }
+  }
+
+  prove every gap in gaps {
+    if gap.mirrored <= 5.0 { not gap.favors_rigid() }
+  }
 
   // Some datum has to favor a fit by itself. Otherwise noise could decide the weighted measure.
   if mirrored.is_clearly_below(rigid) and gaps.any(gap => gap.is_datum() and gap.favors_mirror()) {
@@ -77,6 +127,13 @@ fn judge_by_points(gaps: [Gaps]) -> Verdict {
   against = gaps.count(gap => gap.favors_rigid())
   in_favor = gaps.filter(gap => gap.favors_mirror())
   strongly = in_favor.count(gap => gap.rigid > large_gap)
+  prove if gaps.all(gap => gap.mirrored <= 5.0) { against == 0 }
+  prove strongly == gaps.count(gap => gap.favors_mirror() and gap.rigid > 100.0)
+  prove every gap in gaps {
+    if gap.mirrored <= 5.0 and gap.rigid > 100.0 { gap.favors_mirror() }
+  }
+
+  prove if gaps.all(gap => gap.mirrored <= 5.0) { strongly == gaps.count(gap => gap.rigid > 100.0) }
   if strongly >= 2 and strongly > 2 * against { return :shown_by_other_points(in_favor.size) }
   if in_favor.size > against { :doubtful } else { :not_mirrored }
 }
@@ -93,6 +150,12 @@ fn is_clearly_smaller(gap: F64, other: F64) -> Bool {
 data Misfit { worst: F64, weighted: F64 }
 
 fn datum_misfit(gaps: [Gaps], distance: fn(Gaps) -> F64) -> Misfit {
+  claim result.worst.is_nan() == any gap in gaps { gap.is_datum() and distance(gap).is_nan() }
+  claim every gap in gaps { not (gap.is_datum() and distance(gap) > result.worst) }
+  claim if result.worst > 0.0 {
+    any gap in gaps { gap.is_datum() and distance(gap) == result.worst }
+  }
+
   var worst = 0.0, sum = 0.0
   for gap in gaps {
     weight = gap.weight else continue
@@ -107,4 +170,48 @@ fn datum_misfit(gaps: [Gaps], distance: fn(Gaps) -> F64) -> Misfit {
 // noise in heavy flat datums can hide one from the second.
 fn Misfit.is_clearly_below(self, other: Misfit) -> Bool {
   @worst * clear_ratio < other.worst or @weighted * clear_ratio < other.weighted
+}
+
+// The claims' terms follow. They have their own numbers, so that a slip in a constant is caught.
+
+pub spec fn is_refusal(found: Verdict) -> Bool {
+  found is :shown_by_datums(_) | :shown_by_other_points(_)
+}
+
+spec fn gap_after(movement: Movement, point: Point) -> F64 {
+  (movement.apply(point.measured) - point.reference).length()
+}
+
+spec fn mirrored_gap_after(movement: Movement, point: Point) -> F64 {
+  backward = vec3(-point.measured.x, point.measured.y, point.measured.z)
+  (movement.apply(backward) - point.reference).length()
+}
+
+pub spec fn all_fit(points: [Point], rigid: Movement) -> Bool {
+  every point in points { gap_after(rigid, point) <= 5.0 }
+}
+
+pub spec fn datums_fit(points: [Point], rigid: Movement) -> Bool {
+  every point in points { point.weight is none or gap_after(rigid, point) <= 5.0 }
+}
+
+pub spec fn far_count(points: [Point], rigid: Movement) -> Int {
+  points.count(point => gap_after(rigid, point) > 100.0)
+}
+
+// The mirrored fit explains a datum that's well off, or else two points that are far off.
+pub spec fn is_plain_mirror(points: [Point], rigid: Movement, mirrored: Fit) -> Bool {
+  datums_match = every point in points {
+    point.weight is none
+      or (mirrored_gap_after(mirrored.movement, point) <= 5.0
+        and not gap_after(rigid, point).is_nan())
+  }
+
+  all_match = every point in points { mirrored_gap_after(mirrored.movement, point) <= 5.0 }
+  has_far_datum = any point in points {
+    point.weight is not none and gap_after(rigid, point) > 15.0
+  }
+
+  mirrored.is_unique
+    and ((datums_match and has_far_datum) or (all_match and far_count(points, rigid) >= 2))
 }
