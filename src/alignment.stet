@@ -37,6 +37,12 @@ pub fn align(points: [Point]) -> Alignment {
     }
   }
 
+  // Datums near a line get no numbers, and no others are refused as a line.
+  claim if succeeds { are_clear_of_lines(datums_of(points)) }
+  claim if fails :near_line(_, _) | :weighted_onto_line(_, _) {
+    not are_clear_of_lines(datums_of(points))
+  }
+
   // Small gaps never cause a word about a mirror image, and a plain mirror image gets no numbers.
   claim if fails :mirrored_datums(_) | :mirrored_points(_) {
     rigid = fit.best(datums_of(points)).movement
@@ -77,18 +83,44 @@ fn as_datum(point: Point) -> Datum? {
 
 // The datums have to stand clear of every line in both files, both with and without their weights.
 fn line_refusal(datums: [Datum]) -> Refusal? {
-  unweighted = datums.map(datum => Datum { ..datum, weight: 1.0 })
+  claim (result is none) == are_clear_of_lines(datums)
+  claim result is none | some(:near_line(_, _)) | some(:weighted_onto_line(_, _))
+
+  unweighted = with_equal_weights(datums)
   if near_line(unweighted) is some((kind, shape)) { return :near_line(kind, shape) }
   if near_line(datums) is some((kind, shape)) { return :weighted_onto_line(kind, shape) }
   none
 }
 
+fn with_equal_weights(datums: [Datum]) -> List<Datum> {
+  claim result.size == datums.size
+  claim every i, datum in datums { identical(result[i], Datum { ..datum, weight: 1.0 }) }
+
+  datums.map(datum => Datum { ..datum, weight: 1.0 })
+}
+
 fn near_line(datums: [Datum]) -> (Kind, Shape)? {
+  claim (result is none) == are_clear_in_both_files(datums)
+
   reference = line.shape_of(fit.reference_cloud(datums))
   if reference.is_near_line() { return (:reference, reference) }
   measured = line.shape_of(fit.measured_cloud(datums))
   if measured.is_near_line() { return (:measured, measured) }
   none
+}
+
+// The rule as NOTES.md gives it. Only claims use these, so that a slip in the check is caught.
+fn are_clear_of_lines(datums: [Datum]) -> Bool {
+  are_clear_in_both_files(with_equal_weights(datums)) and are_clear_in_both_files(datums)
+}
+
+fn are_clear_in_both_files(datums: [Datum]) -> Bool {
+  stands_clear(line.shape_of(fit.reference_cloud(datums)))
+    and stands_clear(line.shape_of(fit.measured_cloud(datums)))
+}
+
+fn stands_clear(shape: Shape) -> Bool {
+  shape.leverage >= 1.0 and shape.leverage >= shape.length / 100.0
 }
 
 // However the other points are bent, two frames with the same datums get the same movement.

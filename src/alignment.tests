@@ -1,6 +1,6 @@
 import random
 import vectors { vec3 }
-import ./samples { floor, random_pose, random_vector, random_weight, towers }
+import ./samples { floor, random_pose, random_vector, random_weight, towers, triangle }
 
 // Returns an undamaged frame, whose datums have a weight of 1.
 fn frame(datums: [Vector], others: [Vector] = []) -> List<Point> {
@@ -69,6 +69,71 @@ test "weights that leave the rotation to datums near a line are refused" {
   _ = align(points)
   for edit point in points[..3] { point.weight = 1e6 }
   expect align(points) fails :weighted_onto_line(:reference, _)
+}
+
+// Returns a frame of datums that are at `slim` in one file, and at `wide` in the other.
+fn slim_in(kind: Kind, slim: [Vector], wide: [Vector]) -> List<Point> {
+  var points = frame(wide)
+  for i, position in slim {
+    match kind {
+      :measured => points[i].measured = position
+      :reference => points[i].reference = position
+    }
+  }
+
+  points
+}
+
+// Returns the refusal, or none if the frame is accepted.
+fn refusal_of(points: [Point]) -> Refusal? {
+  _ = align(points) catch refusal { return refusal }
+  none
+}
+
+test "a heavy datum can't rescue datums that are near a line with equal weights" {
+  // The heavy apex draws the axis to itself, which doubles the leverage to well over 20 mm.
+  kind = each(Kind.all)
+  height: F64 = each(39.9, 40.1)
+  var points = slim_in(kind, triangle(2000.0, height), triangle(2000.0, 44.0))
+  points[2].weight = 1e3
+  if height < 40.0 {
+    expect refusal_of(points) is some(:near_line(named, shape))
+      and named == kind
+      and shape.leverage.is_near(19.95, 1e-9)
+  } else {
+    expect refusal_of(points) is none
+  }
+}
+
+test "heavy datums near a line in either file alone are refused" {
+  kind = each(Kind.all)
+  var points = slim_in(kind, triangle(2000.0, 2.0), triangle(2000.0, 100.0) + towers)
+  _ = align(points)
+  for edit point in points[..3] { point.weight = 1e6 }
+  expect refusal_of(points) is some(:weighted_onto_line(named, _)) and named == kind
+}
+
+type RailCount = Int where 3 <= it <= 40
+
+// This knows nothing of leverage. It only scatters datums about a line that it chose itself.
+test "datums in a thin tube get no numbers, at any size and with any weights" (
+  seed: u64,
+  count: RailCount,
+  kind: Kind,
+) {
+  var rng = random.new(seed)
+  pose = random_pose(edit rng)
+  length = F64(10).pow(7.0 * rng.float() - 1.0)
+  crowding = F64(rng.between(1, 8))
+  tube = List.filled_by(count, i => {
+    along = if i < 2 { F64(i) } else { rng.float().pow(crowding) }
+    scatter = random_vector(edit rng, max(0.003 * length, 0.3))
+    pose.transform_point(vec3(along * length, scatter.y, scatter.z))
+  })
+
+  var points = slim_in(kind, tube, List.filled_by(count, _ => random_vector(edit rng, 2000.0)))
+  for edit point in points { point.weight = F64.from_decimal(1, rng.between(-9, 9)) }
+  expect refusal_of(points + frame([], towers)) is some(:near_line(_, _))
 }
 
 test "swapped names that leave the rotation open are refused" {

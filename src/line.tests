@@ -1,16 +1,12 @@
 import random
 import ./cloud { Member }
-import ./samples { floor, random_pose, random_vector, towers }
+import ./samples { floor, random_pose, random_vector, towers, triangle }
 
 fn shape(points: [Vector], weights: [F64]) -> Shape {
   shape_of(Cloud(List.filled_by(points.size, i => Member {
     position: points[i],
     weight: weights[i],
   })))
-}
-
-fn triangle(base: F64, height: F64) -> List<Vector> {
-  [vec3(0.0, 0.0, 0.0), vec3(base, 0.0, 0.0), vec3(base / 2.0, height, 0.0)]
 }
 
 test "a slim triangle's leverage is half its height" {

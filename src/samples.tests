@@ -30,3 +30,7 @@ pub const floor: List<Vector> = [
 
 // The tops of the strut towers, which are well above the floor.
 pub const towers: List<Vector> = [vec3(-600.0, -550.0, 620.0), vec3(-600.0, 550.0, 620.0)]
+
+pub fn triangle(base: F64, height: F64) -> List<Vector> {
+  [vec3(0.0, 0.0, 0.0), vec3(base, 0.0, 0.0), vec3(base / 2.0, height, 0.0)]
+}
