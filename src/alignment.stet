@@ -75,7 +75,22 @@ pub fn align(points: [Point]) -> Alignment {
   Alignment { movement, residuals, may_be_mirrored }
 }
 
-fn datums_of(points: [Point]) -> List<Datum> { points.filter_map(point => as_datum(point)) }
+fn datums_of(points: [Point]) -> List<Datum> {
+  // The fit gets every point that has a weight, and no other, with just the numbers that were read.
+  claim result.size == weighted(points).size
+  claim every i, point in weighted(points) { is_datum_of(result[i], point) }
+
+  points.filter_map(point => as_datum(point))
+}
+
+spec fn weighted(points: [Point]) -> [Point] { points.filter(point => point.weight is not none) }
+
+spec fn is_datum_of(datum: Datum, point: Point) -> Bool {
+  identical(datum.measured, point.measured)
+    and identical(datum.reference, point.reference)
+    and point.weight is some(weight)
+    and identical(datum.weight, weight)
+}
 
 fn as_datum(point: Point) -> Datum? {
   Datum { measured: point.measured, reference: point.reference, weight: try point.weight }

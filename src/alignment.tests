@@ -1,5 +1,6 @@
 import random
 import vectors { vec3 }
+import ./search { searched_cost }
 import ./samples { floor, random_pose, random_vector, random_weight, towers, triangle }
 
 // Returns an undamaged frame, whose datums have a weight of 1.
@@ -42,6 +43,44 @@ test "a datum with three times the weight keeps a third of the gap" {
 
   residuals = align(points).residuals
   expect residuals[0].gap.y.is_near(-0.5, 1e-5) and residuals[1].gap.y.is_near(1.5, 1e-5)
+}
+
+// With a random weight's own factor of 0.1 to 10, these span all that a file may hold.
+fn weight_scale() -> F64 { each(1.01e-8, 1e-4, 1.0, 1e4, 0.99e8) }
+
+test "no search beats the reported gaps, by the weights in the file" (seed: u64) {
+  var rng = random.new(seed), points = frame(floor + towers, [Vector.zero()])
+  scale = weight_scale()
+  for edit point in points[..6] { point.weight = scale * random_weight(edit rng) }
+  measure(edit points, edit rng, 50.0)
+
+  datums = points.filter_map(point => Datum {
+    measured: point.measured,
+    reference: point.reference,
+    weight: try point.weight,
+  })
+
+  residuals = align(points).residuals
+  var reported = 0.0
+  for i, datum in datums { reported += datum.weight * residuals[i].gap.length_squared() }
+  expect reported <= searched_cost(datums, random_pose(edit rng)) * (1.0 + 1e-9)
+}
+
+// At the best fit the datums' pulls cancel, or a small shift or turn would bring them closer.
+test "the weighted gaps leave no net pull or twist" (seed: u64) {
+  var rng = random.new(seed), points = frame(floor + towers)
+  scale = weight_scale()
+  for edit point in points { point.weight = scale * random_weight(edit rng) }
+  measure(edit points, edit rng, 50.0)
+
+  var pull = Vector.zero(), twist = Vector.zero()
+  for i, residual in align(points).residuals {
+    force = residual.gap * (points[i].weight else panic("they're all datums"))
+    pull += force
+    twist += points[i].reference.cross(force)
+  }
+
+  expect pull.length() <= 1e-9 * scale and twist.length() <= 1e-6 * scale
 }
 
 test "fewer than three datums are refused, however many other points there are" {

@@ -3,6 +3,7 @@ import random
 import vectors { vec3 }
 import extra/space
 import ./movement { Vector }
+import ./search { cost, searched_cost }
 import ./samples { Pose, floor, random_pose, random_vector, random_weight, towers }
 
 fn posed(references: [Vector], pose: Pose, weights: [F64]) -> List<Datum> {
@@ -57,34 +58,6 @@ test "a frame that's too large isn't shrunk to fit" {
   datums = floor.map(reference => Datum { measured: reference * 1.01, reference, weight: 1.0 })
   gap = best(datums).movement.apply(datums[0].measured) - floor[0]
   expect (gap - vec3(-9.0, -4.5, 0.0)).length() <= 1e-9
-}
-
-// The spec's own measure: the weighted sum of squared distances.
-fn cost(datums: [Datum], move: fn(Vector) -> Vector) -> F64 {
-  datums.sum(datum => datum.weight * (move(datum.measured) - datum.reference).length_squared())
-}
-
-// A slow model that shares nothing with Horn's method. It walks downhill from `start`, by turning
-// or shifting along one axis at a time, and halves its step whenever no such move helps.
-fn searched_cost(datums: [Datum], start: Pose) -> F64 {
-  var pose = start, lowest = cost(datums, point => start.transform_point(point)), step = 1.0
-  for _ in 0..150 {
-    before = lowest
-    for axis in [vec3(1.0, 0.0, 0.0), vec3(0.0, 1.0, 0.0), vec3(0.0, 0.0, 1.0)] {
-      for change in [axis * step, axis * -step] {
-        turn = Pose { turn: space.Quat.from_rotation_vector(change), at: Vector.zero() }
-        shift = Pose { turn: space.Quat.identity(), at: change * 1000.0 }
-        for tried in [turn.times(pose), shift.times(pose)] {
-          tried_cost = cost(datums, point => tried.transform_point(point))
-          if tried_cost < lowest { (pose, lowest) = (tried, tried_cost) }
-        }
-      }
-    }
-
-    if lowest == before { step /= 2.0 }
-  }
-
-  lowest
 }
 
 table Noise | millimeters: F64 {
