@@ -138,27 +138,22 @@ fn stands_clear(shape: Shape) -> Bool {
   shape.leverage >= 1.0 and shape.leverage >= shape.length / 100.0
 }
 
-// However the other points are bent, two frames with the same datums get the same movement.
+// Other points may be bent, added, left out or moved to any row. The movement stays the same, and
+// so does the gap at each point that the two frames share.
 pub proof fn only_datums_matter(a: [Point], b: [Point]) {
-  require differ_only_outside_datums(a, b)
+  require identical(weighted(a), weighted(b))
 
   claim if align(a) returns first and align(b) returns second {
     identical(first.movement, second.movement)
   }
 
-  same_datums(a, b)
-}
-
-spec fn differ_only_outside_datums(a: [Point], b: [Point]) -> Bool {
-  a.size == b.size and every i in 0..a.size {
-    identical(a[i], b[i]) or (a[i].weight is none and b[i].weight is none)
+  claim if align(a) returns first and align(b) returns second {
+    every i in 0..a.size {
+      every j in 0..b.size {
+        if identical(a[i], b[j]) { identical(first.residuals[i].gap, second.residuals[j].gap) }
+      }
+    }
   }
-}
 
-proof fn same_datums(a: [Point], b: [Point]) {
-  require differ_only_outside_datums(a, b)
-
-  claim identical(a.filter_map(point => as_datum(point)), b.filter_map(point => as_datum(point)))
-
-  if a.size > 0 { same_datums(a[..a.size - 1], b[..b.size - 1]) }
+  prove identical(datums_of(a), datums_of(b))
 }

@@ -34,6 +34,39 @@ test "damage shows at its full size along the reference's axes, and nowhere else
   }
 }
 
+// Returns six noisy datums with uneven weights, somewhere in the shop.
+fn noisy_datums(edit rng: random.Rng) -> List<Point> {
+  var points = frame(floor + towers)
+  for edit point in points { point.weight = random_weight(edit rng) }
+  measure(edit points, edit rng, 20.0)
+  points
+}
+
+type OtherCount = Int where 1 <= it <= 20
+
+test "other points in any row leave the movement exactly as it was" (seed: u64, count: OtherCount) {
+  var rng = random.new(seed), points = noisy_datums(edit rng)
+  alone = align(points)
+  for i in 0..count {
+    (measured, reference) = (random_vector(edit rng, 5000.0), random_vector(edit rng, 5000.0))
+    other = Point { name: "other {i}", measured, reference, weight: none }
+    points.insert(rng.below(points.size + 1), other)
+  }
+
+  crowded = align(points)
+  expect crowded.movement == alone.movement
+  expect crowded.residuals.filter(residual => residual.point.weight is not none) == alone.residuals
+}
+
+test "the order of the datums only changes the rounding" (seed: u64) {
+  var rng = random.new(seed), points = noisy_datums(edit rng)
+  first = align(points).movement
+  rng.shuffle(edit points)
+  for Residual { point, gap } in align(points).residuals {
+    expect (first.apply(point.measured) - point.reference - gap).length() <= 1e-8
+  }
+}
+
 test "a datum with three times the weight keeps a third of the gap" {
   (left, right) = (vec3(0.0, -500.0, 0.0), vec3(0.0, 500.0, 0.0))
   var points = frame([left, right, vec3(900.0, 0.0, 0.0), vec3(-900.0, 0.0, 0.0)])
