@@ -9,6 +9,10 @@ import ./point_file { Entries, Kind }
 import ./report
 import ./survey
 
+// A refused frame gets no numbers: apart from the help, nothing is printed until it's accepted.
+claim before io.with_stdout(_) { alignment.align returned _ }
+claim never uses Stdout except [io.with_stdout, cli.read, cli.report]
+
 // Aligns measured points on a vehicle frame with their reference positions, and prints how many
 // millimeters each is off.
 //
@@ -45,6 +49,16 @@ fn load(file: cli.File, kind: Kind) -> Entries {
 }
 
 fn run(options: Options) {
+  // It prints just the report of the points that it paired.
+  claim if succeeds {
+    any survey.pair(_, _) returned paired {
+      any alignment.align(points) returned aligned {
+        identical(points, paired.points)
+          and io.printed() == report.text(aligned, paired.unmeasured).bytes
+      }
+    }
+  }
+
   measured = load(options.measured, :measured)
   reference = load(options.reference, :reference)
   paired = survey.pair(measured, reference) catch e {

@@ -20,6 +20,12 @@ pub fn pair(measured: Entries, reference: Entries) -> Survey {
     }
   }
 
+  claim if succeeds {
+    every name: Text {
+      result.unmeasured.has(name) == (reference.has(name) and not measured.has(name))
+    }
+  }
+
   var points = List<Point>()
   for name, entry in measured {
     intended = reference.get(name) else fail Unmatched { name }
