@@ -1,5 +1,8 @@
 // These tests run the real main on a simulated machine.
+import random
 import server/scenarios { CommandResult, run_command, start_command, write_file }
+import ./movement { Vector }
+import ./samples { floor, random_pose, random_vector, random_weight, towers }
 
 const reference = """
   name,x,y,z
@@ -51,6 +54,66 @@ test "reports each gap along the reference's axes" with scenarios {
   })
 }
 
+// A point, and the gap that the report should give it.
+data Planted { name: Text, reference: Vector, weight: F64?, gap: Vector }
+
+// Datums that have swollen about their weighted center are fitted best by not moving them, so every
+// gap is known without solving anything.
+fn planted_frame(edit rng: random.Rng) -> List<Planted> {
+  scale = F64.from_decimal(1, rng.between(-7, 7))
+  datums = (floor + towers)[..rng.between(3, 6)].map(
+    position => (position, scale * random_weight(edit rng))
+  )
+  var moment = Vector.zero(), total_weight = 0.0
+  for (position, weight) in datums {
+    moment += position * weight
+    total_weight += weight
+  }
+
+  var points = List<Planted>()
+  for (position, weight) in datums {
+    gap = (position - moment / total_weight) * 0.001
+    points.push(Planted { name: "p{points.size}", reference: position, weight, gap })
+  }
+
+  for _ in 0..rng.below(9) {
+    (position, gap) = (random_vector(edit rng, 2000.0), random_vector(edit rng, 50.0))
+    points.push(Planted { name: "p{points.size}", reference: position, weight: none, gap })
+  }
+
+  points
+}
+
+test "every point is printed once, in order, with its true gap" (seed: u64) with scenarios {
+  var rng = random.new(seed), points = planted_frame(edit rng)
+  var intended = "name,x,y,z\n", measured = "name,x,y,z,weight\n"
+  for Planted { name, reference: at, .. } in points {
+    intended.add("{name},{at.x},{at.y},{at.z}\n")
+  }
+
+  rng.shuffle(edit points)
+  pose = random_pose(edit rng)
+  for point in points {
+    at = pose.transform_point(point.reference + point.gap)
+    measured.add("{point.name},{at.x},{at.y},{at.z},{point.weight else 0.0}\n")
+  }
+
+  with_tool(() => {
+    write_file("ref.csv", intended)
+    printed = gauge(measured)
+    expect printed.exit_code == 0
+    rows = printed.stdout.cut_text("\n\n").0.lines()[1..]
+    expect rows.size == points.size
+    for i, Planted { name, weight, gap, .. } in points {
+      cells = rows[i].words().list()
+      expect cells.size == 6 and cells[0] == name and cells[1].to_float() == weight
+      for column, expected in [gap.x, gap.y, gap.z, gap.length()] {
+        expect cells[2 + column].to_float() is some(shown) and shown.is_near(expected, 0.005001)
+      }
+    }
+  })
+}
+
 const readme: [u8] = embed "../README.md"
 const example = embed "../example/"
 
@@ -94,6 +157,22 @@ test "a refusal explains itself, exits with 1 and prints no numbers" with scenar
       They stand about 2.00 mm from it, and over their length of 900.00 mm they need 9.00 mm.
       Add a datum well to one side of that line.
       """)
+  })
+}
+
+test "weights that can't fix the rotation are refused and explained" with scenarios {
+  with_tool(() => {
+    expect gauge(bent.replace(",0.5", ",1e-9").replace(",2\n", ",1e3\n")) == failure(1, """
+      the datums fit many rotations equally well.
+      Check that no names are swapped, and that two datums don't have nearly all of the weight.
+      """)
+    write_file("ref.csv", "name,x,y,z\na,0,0,0\nb,2000,0,0\nc,1000,2,0\nd,1000,800,0")
+    expect gauge("name,x,y,z,weight\na,0,0,0,1e9\nb,2000,0,0,1e9\nc,1000,2,0,1e9\nd,1000,800,0,1")
+      == failure(1, """
+        the reference datums with the most weight lie very near one line, so they can't fix the rotation.
+        They stand about 1.00 mm from it, and over their length of 2000.00 mm they need 20.00 mm.
+        Give more weight to a datum well to one side of that line.
+        """)
   })
 }
 
@@ -146,6 +225,27 @@ test "a mistake in the command or a file exits with 2" with scenarios {
     )
     expect gauge(bent.replace("tower", "towel"))
       == failure(2, `ref.csv has no point named "towel right", but it was measured`)
+  })
+}
+
+test "each mistake in a file is explained, with its line" with scenarios {
+  (good, bad, message) = each(
+    (
+      ",z,",
+      ",h,",
+      `line 1: there's no column "z". The first line has to name the columns, as in name,x,y,z`,
+    ),
+    ("rear left", "", "line 4: the point has no name"),
+    ("rear left", "front left", `line 4: there's already a point named "front left"`),
+    ("0.5", "0,5", "line 4: a row has a different number of cells than the header"),
+    (
+      "0.5",
+      "-1",
+      `line 4: the weight is "-1", but has to be blank, 0, or a number from 0.000000001 to 1000000000`,
+    ),
+  )
+  with_tool(() => {
+    expect gauge(bent.replace(good, bad)) == failure(2, "shop.csv: {message}")
   })
 }
 
