@@ -30,22 +30,20 @@ pub fn parse(text: Str, kind: Kind) -> Entries {
 }
 
 fn read_rows(text: Str, kind: Kind) -> Entries {
-  var reader = csv.named_reader(text, ',')
-  reader.rename_columns(name => unicode.trim(name).lower_ascii())
-  for column in ["name", "x", "y", "z"] {
-    if not reader.names.has(column) { fail invalid(reader, :missing_column(column)) }
-  }
+  var reader = csv.reader(text, ',')
+  columns = read_header(edit reader)
 
   var entries = Entries()
-  while reader.next() {
-    if reader.row.all(cell => cell.is_blank()) { continue }  // Spreadsheets leave such rows.
+  while next_filled_row(edit reader) {
+    if reader.row.size != columns.size { fail invalid(reader, :bad_csv(:wrong_cell_count)) }
 
-    name = cell_in(reader, "name")
+    row = Row { reader, columns }
+    name = cell_in(row, "name")
     if name.is_empty() { fail invalid(reader, :no_name) }
     if entries.has(name) { fail invalid(reader, :repeated_name(name)) }
 
-    position = vec3(coordinate(reader, "x"), coordinate(reader, "y"), coordinate(reader, "z"))
-    entry = Entry { position, weight: weight_in(reader) }
+    position = vec3(coordinate(row, "x"), coordinate(row, "y"), coordinate(row, "z"))
+    entry = Entry { position, weight: weight_in(row) }
     if kind is :reference and entry.weight is not none {
       fail invalid(reader, :weight_in_reference)
     }
@@ -56,25 +54,53 @@ fn read_rows(text: Str, kind: Kind) -> Entries {
   entries
 }
 
+// The library's own header rules would refuse a short blank row, and a repeat of an ignored column.
+fn read_header(edit reader: csv.Reader) -> List<Text> {
+  _ = next_filled_row(edit reader)  // If there's none, a column will be missing.
+  columns = reader.row.map(cell => unicode.trim(cell).lower_ascii())
+  for column in ["name", "x", "y", "z", "weight"] {
+    count = columns.count(found => found == column)
+    if count > 1 { fail invalid(reader, :bad_csv(:duplicate_column)) }
+    if count == 0 and column != "weight" { fail invalid(reader, :missing_column(column)) }
+  }
+
+  columns
+}
+
+// Skips the blank rows that spreadsheets and editors leave. Returns false at the end of the file.
+fn next_filled_row(edit reader: csv.Reader) -> Bool {
+  while reader.next() {
+    if reader.row.any(cell => not unicode.trim(cell).is_empty()) { return true }
+  }
+
+  false
+}
+
 fn invalid(reader: csv.Reader, take problem: Problem) -> Invalid {
   Invalid { line: reader.line, problem }
 }
 
-// A column that the file doesn't have reads as blank.
-fn cell_in(reader: csv.Reader, column: Str) -> Text { unicode.trim(reader.get(column) else "") }
+// The row that the reader is on, and the name of each of its cells.
+data Row { reader: read csv.Reader, columns: [Text] }
 
-fn coordinate(reader: csv.Reader, column: Str) -> F64 {
-  cell = cell_in(reader, column)
-  if cell.to_float() is some(number) and number.abs() <= max_coordinate { return number }
-  fail invalid(reader, :bad_coordinate(column, cell))
+// A column that the file doesn't have reads as blank.
+fn cell_in(row: Row, column: Str) -> Text {
+  at = row.columns.find_where(found => found == column) else return ""
+  unicode.trim(row.reader.row[at])
 }
 
-fn weight_in(reader: csv.Reader) -> Weight? {
-  cell = cell_in(reader, "weight")
+fn coordinate(row: Row, column: Str) -> F64 {
+  cell = cell_in(row, column)
+  if cell.to_float() is some(number) and number.abs() <= max_coordinate { return number }
+  fail invalid(row.reader, :bad_coordinate(column, cell))
+}
+
+fn weight_in(row: Row) -> Weight? {
+  cell = cell_in(row, "weight")
   if cell.is_empty() { return none }
-  number = cell.to_float() else fail invalid(reader, :bad_weight(cell))
+  number = cell.to_float() else fail invalid(row.reader, :bad_weight(cell))
   if number == 0.0 { return none }
-  Weight.of(number) else fail invalid(reader, :bad_weight(cell))
+  Weight.of(number) else fail invalid(row.reader, :bad_weight(cell))
 }
 
 pub fn Problem.message(self) -> Text {

@@ -1,3 +1,5 @@
+import random
+
 test "reads points in order, and only a weight over 0 makes a datum" {
   entries = parse("name,x,y,z,weight\nb,1,-2.5,3e2,0.5\na,4,5,6,\nA,7,8,9,0\n", :measured)
   expect entries.keys() == ["b", "a", "A"]
@@ -12,6 +14,33 @@ test "reads what a spreadsheet saves" {
   text = "\u{feff}Z, Name ,Note,X,Y\r\n 3 ,\"rail, left \",bent,1,2\r\n,,,,\r\n\r\n"
   expect parse(text, :reference)
     == Map.of_pairs([("rail, left", Entry { position: vec3(1.0, 2.0, 3.0), weight: none })])
+}
+
+test "a blank row is ignored, wherever it is and however many cells it has" {
+  blank = each("", "  ", "\t", ",", ",,,", " , ,,,,,", "\u{a0}")
+  rows = [blank, "name,x,y,z", blank, "a,1,2,3", blank, "b,4,5,6", blank]
+  expect parse(rows.join("\n"), :reference).keys() == ["a", "b"]
+  expect parse(rows.join("\n").replace("5", "?"), :reference) fails Invalid { line: 6, .. }
+}
+
+test "other columns are ignored, even if they share a name" {
+  expect parse("note,name,x,note,y,z,Note,,\n7,a,1,7,2,3,7,7,7\n", :reference)
+    == parse("name,x,y,z\na,1,2,3\n", :reference)
+}
+
+test "every number in range is read back exactly, with the columns in any order" (
+  entries: List<Entry>,
+  seed: u64,
+) {
+  var rng = random.new(seed), order = [0, 1, 2, 3, 4]
+  rng.shuffle(edit order)
+  var rows: List<List<Text>> = [["name", "x", "y", "z", "weight"]]
+  for i, Entry { position, weight } in entries {
+    rows.push(["p{i}", "{position.x}", "{position.y}", "{position.z}", "{weight else 0.0}"])
+  }
+
+  text = rows.map(row => order.map(column => row[column]).join(",")).join("\n")
+  expect parse(text, :measured).values() == entries
 }
 
 // Returns what's wrong with a row that follows a good one.
@@ -47,6 +76,10 @@ test "a weight has to be a number in range" {
 test "the header has to name each column once" {
   expect parse("", :measured) fails Invalid { line: 1, problem: :missing_column("name") }
   expect parse("name,x,y\n", :measured) fails Invalid { line: 1, problem: :missing_column("z") }
+  expect parse(
+    "name,x,y,z,weight,{each("name", "X", "y", "z", " Weight")}\n",
+    :measured,
+  ) fails Invalid { line: 1, problem: :bad_csv(:duplicate_column) }
   expect parse("name,x,y,z,X\n", :measured) fails Invalid {
     line: 1,
     problem: :bad_csv(:duplicate_column),
