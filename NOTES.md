@@ -7,6 +7,9 @@
   plane, as any three do, fit just as well with an axis backward, and the report would then show a
   sound frame as badly bent. So when the datums can't tell, the other points may cause a refusal or
   a warning. They never change the fit.
+- **How flat is "share a plane"?** Within 2.5 mm of one, which puts the datums within 5 mm of their
+  own mirror image. Uneven weights can magnify ordinary errors until such datums seem to favor
+  either fit, so by themselves they get a warning at most, even if an axis really is backward.
 - **Which file marks the datums?** The measured one, since which landmarks can be trusted depends
   on where this vehicle was hit.
 
@@ -39,6 +42,9 @@
 - If the datums clearly favor neither fit, the frame is refused if at least two points that favor
   the mirror are over 100 mm off, and they outnumber those against it by more than two to one.
   Otherwise a majority for the mirror gets a warning.
+- Datums share a plane if their reference positions are all within 2.5 mm of the plane that fits
+  them best with equal weights. Then they never clearly favor a fit, and only the other points are
+  counted. A majority of all the points still gets a warning.
 - If many mirrored fits are equally good, none of them counts as evidence.
 - If two datums outweigh the rest by roughly 1e8 or more, rounding could decide the rotation about
   their line, and they're refused as having many equal fits.

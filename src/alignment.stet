@@ -43,15 +43,21 @@ pub fn align(points: [Point]) -> Alignment {
     not are_clear_of_lines(datums_of(points))
   }
 
-  // Small gaps never cause a word about a mirror image, and a plain mirror image gets no numbers.
+  // Datums that fit, or that share a plane, aren't enough to get a frame called a mirror image.
   claim if fails :mirrored_datums(_) | :mirrored_points(_) {
     rigid = fit.best(datums_of(points)).movement
-    not mirror.datums_fit(points, rigid) or mirror.far_count(points, rigid) >= 2
+    mirror.far_count(points, rigid) >= 2
+      or not (mirror.share_a_plane(datums_of(points)) or mirror.datums_fit(points, rigid))
   }
 
   claim if succeeds and mirror.all_fit(points, result.movement) { not result.may_be_mirrored }
+
+  // A plain mirror image gets no numbers.
   claim if succeeds {
-    not mirror.is_plain_mirror(points, result.movement, mirror.mirrored_fit(datums_of(points)))
+    mirrored = mirror.mirrored_fit(datums_of(points))
+    not mirror.explains_frame(points, result.movement, mirrored)
+      and (mirror.share_a_plane(datums_of(points))
+        or not mirror.explains_datums(points, result.movement, mirrored))
   }
 
   datums = datums_of(points)

@@ -338,6 +338,68 @@ test "a sloppy light datum doesn't let the noise in flat ones rule out a mirror 
   expect align(points) fails :mirrored_points(2)
 }
 
+// A random search found this sound frame. No error is over 1.3 mm, but the heavy datums are nearly
+// in line, so theirs tilt the fit until a light one is 7 mm off.
+fn floor_tilted_by_noise() -> List<Point> {
+  datums = [
+    (vec3(231.5, 92.7, 0.932), vec3(0.45, -0.18, -1.229), 1.844),
+    (vec3(1497.6, 242.8, -0.165), vec3(0.07, 0.18, 1.198), 199.5),
+    (vec3(965.1, 19.1, -0.383), vec3(0.48, -0.16, 0.579), 0.166),
+    (vec3(249.6, -340.7, -0.778), vec3(0.39, 0.44, -0.198), 0.01),
+    (vec3(-34.2, -104.2, 0.828), vec3(-0.06, -0.42, -0.139), 0.006),
+    (vec3(355.1, 78.0, -0.036), vec3(0.3, 0.41, 1.158), 29.01),
+  ]
+  var points = frame(datums.map(datum => datum.0), towers)
+  for i, (_, error, weight) in datums {
+    points[i].measured += error
+    points[i].weight = weight
+  }
+
+  points
+}
+
+test "uneven weights don't turn the noise in flat datums into a mirror image" {
+  points = floor_tilted_by_noise()
+  expect not align(points).may_be_mirrored
+
+  // With no points off their plane to settle it, they get a warning.
+  expect align(points[..6]).may_be_mirrored
+}
+
+test "uneven weights don't let the noise in flat datums rule out a mirror image" {
+  var points = floor_tilted_by_noise()
+  record_with(edit points, each(Slip.all))
+  expect align(points) fails :mirrored_points(2)
+}
+
+test "datums share a plane if their references are within 2.5 mm of one" (seed: u64) {
+  var rng = random.new(seed)
+  height: F64 = each(2.49, 2.51)
+  pose = random_pose(edit rng)
+  datums = twisted(height).map(position => Datum {
+    measured: random_vector(edit rng, 1000.0),
+    reference: pose.transform_point(position),
+    weight: random_weight(edit rng),
+  })
+
+  expect mirror.share_a_plane(datums) == (height < 2.5)
+}
+
+test "with flat datums, the other points decide whatever the weights" (seed: u64, slip: Slip) {
+  var rng = random.new(seed)
+  datums = (floor + [vec3(400.0, 0.0, 0.0), vec3(900.0, -400.0, 0.0)]).map(
+    position => position + random_vector(edit rng, 1.0)
+  )
+  var points = frame(datums, towers)
+  for edit point in points[..6] { point.weight = F64.from_decimal(1, rng.between(-2, 2)) }
+  points[rng.below(6)].measured += random_vector(edit rng, 8.0)
+  measure(edit points, edit rng, 1.0)
+  expect not align(points).may_be_mirrored
+
+  record_with(edit points, slip)
+  expect align(points) fails :mirrored_points(2)
+}
+
 test "with flat datums, the other points show a mirror image" (
   seed: u64,
   count: FlatCount,

@@ -4,7 +4,8 @@
 // fits the measurements a second time with an axis reversed, and asks whether that's clearly
 // better.
 import vectors { vec3 }
-import ./cloud { Weight }
+import ./cloud { Cloud, Member, Weight }
+import ./eigen
 import ./fit { Datum, Fit }
 import ./movement { Movement, Vector }
 import ./survey { Point }
@@ -33,8 +34,14 @@ pub type Verdict =
 // `rigid` is the best fit of `datums`, which are those among `points`.
 pub fn verdict(points: [Point], datums: [Datum], rigid: Movement) -> Verdict {
   claim if all_fit(points, rigid) { result is :not_mirrored }
-  claim if datums_fit(points, rigid) and far_count(points, rigid) < 2 { not is_refusal(result) }
-  claim if is_plain_mirror(points, rigid, mirrored_fit(datums)) { is_refusal(result) }
+  claim if is_refusal(result) and (share_a_plane(datums) or datums_fit(points, rigid)) {
+    far_count(points, rigid) >= 2
+  }
+
+  claim if explains_frame(points, rigid, mirrored_fit(datums)) { is_refusal(result) }
+  claim if explains_datums(points, rigid, mirrored_fit(datums)) and not share_a_plane(datums) {
+    is_refusal(result)
+  }
 
   mirrored = mirrored_fit(datums)
   if not mirrored.is_unique { return :not_mirrored }  // An arbitrary fit is no evidence.
@@ -51,9 +58,21 @@ pub fn verdict(points: [Point], datums: [Datum], rigid: Movement) -> Verdict {
       and identical(gaps[i].weight, points[i].weight)
   }
 
-  prove gaps.count(gap => gap.rigid > 100.0) == far_count(points, rigid)
+  prove gaps.count(gap => gap.weight is none and gap.rigid > 100.0) == far_count(points, rigid)
+  prove gaps.count(gap => gap.rigid > 100.0) >= far_count(points, rigid)
+  prove if datums_fit(points, rigid) {
+    gaps.count(gap => gap.rigid > 100.0) == far_count(points, rigid)
+  }
 
-  judge(gaps)
+  if share_a_plane(datums) { judge_flat(gaps) } else { judge(gaps) }
+}
+
+// Such datums are within an ordinary gap of their own mirror image, so their errors could make them
+// favor either fit. The weights are left out, since uneven ones only magnify those errors.
+pub fn share_a_plane(datums: [Datum]) -> Bool {
+  cloud = Cloud(datums.map(datum => Member { position: datum.reference, weight: 1.0 }))
+  [x, y, z] = eigen.of_symmetric(cloud.covariance(cloud))[2].vector
+  cloud.members.all(member => 2.0 * member.position.dot(vec3(x, y, z)).abs() <= ordinary_gap)
 }
 
 // Returns the best fit of the datums with an axis of their measurements reversed.
@@ -120,10 +139,41 @@ fn judge(gaps: [Gaps]) -> Verdict {
   judge_by_points(gaps)
 }
 
-// Datums that share a plane fit just as well with an axis backward, by turning the frame over. Then
-// only the points off that plane can tell. Any of them may be damaged, so it takes several to
-// refuse.
+// Datums that share a plane fit about as well with an axis backward, by turning the frame over. So
+// the other points decide, and the datums can only add a warning.
+fn judge_flat(gaps: [Gaps]) -> Verdict {
+  claim result is not :shown_by_datums(_)
+  claim if gaps.all(gap => gap.rigid <= 5.0) { result is :not_mirrored }
+  claim if is_refusal(result) {
+    gaps.count(gap => gap.weight is none and gap.rigid > 100.0) >= 2
+  }
+
+  claim if gaps.all(gap => gap.mirrored <= 5.0)
+      and gaps.count(gap => gap.weight is none and gap.rigid > 100.0) >= 2 {
+    is_refusal(result)
+  }
+
+  others = gaps.filter(gap => not gap.is_datum())
+  prove others.count(gap => gap.rigid > 100.0)
+    == gaps.count(gap => gap.weight is none and gap.rigid > 100.0)
+
+  by_others = judge_by_points(others)
+  if by_others is not :not_mirrored { return by_others }
+  if judge_by_points(gaps) is :not_mirrored { :not_mirrored } else { :doubtful }
+}
+
+// Any point may be damaged, so it takes several to refuse.
 fn judge_by_points(gaps: [Gaps]) -> Verdict {
+  claim result is not :shown_by_datums(_)
+  claim if result is not :not_mirrored {
+    gaps.any(gap => gap.rigid > 5.0 and gap.mirrored * 3.0 < gap.rigid)
+  }
+
+  claim if is_refusal(result) { gaps.count(gap => gap.rigid > 100.0) >= 2 }
+  claim if gaps.all(gap => gap.mirrored <= 5.0) and gaps.count(gap => gap.rigid > 100.0) >= 2 {
+    is_refusal(result)
+  }
+
   against = gaps.count(gap => gap.favors_rigid())
   in_favor = gaps.filter(gap => gap.favors_mirror())
   strongly = in_favor.count(gap => gap.rigid > large_gap)
@@ -195,23 +245,26 @@ pub spec fn datums_fit(points: [Point], rigid: Movement) -> Bool {
   every point in points { point.weight is none or gap_after(rigid, point) <= 5.0 }
 }
 
+// Counts the points that aren't datums, and are over 100 mm off.
 pub spec fn far_count(points: [Point], rigid: Movement) -> Int {
-  points.count(point => gap_after(rigid, point) > 100.0)
+  points.count(point => point.weight is none and gap_after(rigid, point) > 100.0)
 }
 
-// The mirrored fit explains a datum that's well off, or else two points that are far off.
-pub spec fn is_plain_mirror(points: [Point], rigid: Movement, mirrored: Fit) -> Bool {
+pub spec fn explains_frame(points: [Point], rigid: Movement, mirrored: Fit) -> Bool {
+  all_match = every point in points { mirrored_gap_after(mirrored.movement, point) <= 5.0 }
+  mirrored.is_unique and all_match and far_count(points, rigid) >= 2
+}
+
+pub spec fn explains_datums(points: [Point], rigid: Movement, mirrored: Fit) -> Bool {
   datums_match = every point in points {
     point.weight is none
       or (mirrored_gap_after(mirrored.movement, point) <= 5.0
         and not gap_after(rigid, point).is_nan())
   }
 
-  all_match = every point in points { mirrored_gap_after(mirrored.movement, point) <= 5.0 }
   has_far_datum = any point in points {
     point.weight is not none and gap_after(rigid, point) > 15.0
   }
 
-  mirrored.is_unique
-    and ((datums_match and has_far_datum) or (all_match and far_count(points, rigid) >= 2))
+  mirrored.is_unique and datums_match and has_far_datum
 }

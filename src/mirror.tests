@@ -93,3 +93,11 @@ test vote {
   50, 51, 100 => :doubtful
   0, 0, 0     => :not_mirrored
 }
+
+test "datums that share a plane can cause a warning, but never cause or prevent a refusal" {
+  expect judge_flat(List.filled(3, datum(900.0, 0.0))) == :doubtful
+  expect judge_flat([datum(900.0, 0.0)] + others(1, 0.0, 50.0)) == :not_mirrored
+  expect judge_flat(List.filled(3, datum(0.0, 900.0)) + others(1, 50.0, 0.0)) == :doubtful
+  expect judge_flat(List.filled(3, datum(0.0, 900.0)) + others(2, 900.0, 0.0))
+    == :shown_by_other_points(2)
+}
