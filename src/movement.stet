@@ -53,3 +53,10 @@ pub proof fn keeps_distances(movement: Movement, a: Vector, b: Vector) {
   spec moved_apart = movement.apply(a) - movement.apply(b)
   claim (moved_apart.length_squared() - (a - b).length_squared()).abs() <= 1e-3
 }
+
+// `apply` puts each axis where the rotation says, so the axes' claims rule out a mirror image.
+pub proof fn follows_axes(rotation: Rotation) {
+  claim rotation.apply(vec3(1.0, 0.0, 0.0)) == rotation.x
+  claim rotation.apply(vec3(0.0, 1.0, 0.0)) == rotation.y
+  claim rotation.apply(vec3(0.0, 0.0, 1.0)) == rotation.z
+}
