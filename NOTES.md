@@ -46,7 +46,7 @@
   them best with equal weights. Then they never clearly favor a fit, and only the other points are
   counted. A majority of all the points still gets a warning.
 - If many mirrored fits are equally good, none of them counts as evidence.
-- If two datums outweigh the rest by roughly 1e8 or more, rounding could decide the rotation about
-  their line, and they're refused as having many equal fits.
+- If two datums outweigh the rest by roughly 1e6 in a slim layout, or 1e10 in a wide one, rounding
+  could decide the rotation about their line, and they're refused as having many equal fits.
 - A datum that's over 3 mm off after the fit gets a warning. Warnings end the report, and the exit
   code stays 0.

@@ -162,19 +162,35 @@ fn refusal_of(points: [Point]) -> Refusal? {
   none
 }
 
-test "a heavy datum can't rescue datums that are near a line with equal weights" {
-  // The heavy apex draws the axis to itself, which doubles the leverage to well over 20 mm.
+test "a triangle in either file has to be 2% as high as it's long" {
   kind = each(Kind.all)
-  height: F64 = each(39.9, 40.1)
-  var points = slim_in(kind, triangle(2000.0, height), triangle(2000.0, 44.0))
-  points[2].weight = 1e3
-  if height < 40.0 {
-    expect refusal_of(points) is some(:near_line(named, shape))
-      and named == kind
-      and shape.leverage.is_near(19.95, 1e-9)
-  } else {
-    expect refusal_of(points) is none
-  }
+  expect refusal_of(slim_in(kind, triangle(2000.0, 40.1), triangle(2000.0, 44.0))) is none
+  expect refusal_of(slim_in(kind, triangle(2000.0, 39.9), triangle(2000.0, 44.0)))
+      is some(:near_line(named, shape))
+    and named == kind
+    and shape.leverage.is_near(19.95, 1e-9)
+}
+
+// Returns a triangle, and then many points that are scattered 4 mm above and below its base.
+fn crowded_triangle(height: F64) -> List<Vector> {
+  triangle(2000.0, height)
+    + List.filled_by(100, i => vec3(F64(i) * 20.0, 0.0, if i % 2 == 0 { 4.0 } else { -4.0 }))
+}
+
+test "weights can't rescue datums that are near a line with equal ones" {
+  kind = each(Kind.all)
+  var points = slim_in(kind, crowded_triangle(60.0), crowded_triangle(200.0))
+  for edit point in points[..3] { point.weight = 1e6 }
+  expect near_line(datums_of(points)) is none  // With their own weights, they'd pass.
+  expect refusal_of(points) is some(:near_line(named, _)) and named == kind
+}
+
+test "one datum pinned by the largest weight isn't taken for a line" (seed: u64) {
+  var rng = random.new(seed), points = frame(floor, towers)
+  for edit point in points[..4] { point.weight = 1e-9 }
+  points[rng.below(4)].weight = 1e9
+  measure(edit points, edit rng, 0.0)
+  expect align(points).residuals.all(residual => residual.gap.length() <= 1e-8)
 }
 
 test "heavy datums near a line in either file alone are refused" {
@@ -383,6 +399,12 @@ test "datums share a plane if their references are within 2.5 mm of one" (seed: 
   })
 
   expect mirror.share_a_plane(datums) == (height < 2.5)
+}
+
+test "one datum on either side of the plane is enough to show a mirror image" {
+  var points = frame(floor + [vec3(900.0, 0.0, each(-8.0, 8.0))])
+  record_with(edit points, :z_backward)
+  expect align(points) fails :mirrored_datums(_)
 }
 
 test "with flat datums, the other points decide whatever the weights" (seed: u64, slip: Slip) {

@@ -54,6 +54,11 @@ test "two heavy datums give an accurate fit, or one that's not called unique" (s
   }
 }
 
+test "two heavy datums only stop the fit being unique at an extreme ratio" {
+  expect best(posed(floor[..3], Pose.identity(), [1e9, 1e9, 0.1])).is_unique
+  expect not best(posed(floor[..3], Pose.identity(), [1e9, 1e9, 0.03])).is_unique
+}
+
 test "a frame that's too large isn't shrunk to fit" {
   datums = floor.map(reference => Datum { measured: reference * 1.01, reference, weight: 1.0 })
   gap = best(datums).movement.apply(datums[0].measured) - floor[0]

@@ -19,6 +19,7 @@ test "the limit is a hundredth of the length, and at least a millimeter" {
   expect not shape(triangle(2000.0, 40.1), [1.0; 3]).is_near_line()
   expect shape(triangle(20.0, 1.9), [1.0; 3]).is_near_line()
   expect not shape(triangle(20.0, 2.1), [1.0; 3]).is_near_line()
+  expect not Shape { length: 2000.0, leverage: 20.0 }.is_near_line()
 }
 
 test "datums on a line, or all in one place, have no leverage" {

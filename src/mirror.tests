@@ -32,6 +32,9 @@ test "datums are mirrored if their weighted root mean square is cut to under a t
   expect judge([explained, datum(60.0, 60.0, scale / 31.9)]) == :doubtful
 }
 
+// The two roots are exactly 24 and 8.
+expect judge([datum(16.0, 0.0, 2.0), datum(32.0, 32.0, 0.0625)]) == :doubtful
+
 test "a gap is only evidence if it's over 5 mm" {
   expect judge([datum(5.0, 0.0)]) == :not_mirrored
   expect judge([datum(5.01, 0.0)]) is :shown_by_datums(_)
@@ -46,6 +49,8 @@ test "a datum that's as far off either way doesn't make smaller gaps count" {
   expect judge([datum(5.01, 0.0), sloppy]) is :shown_by_datums(_)
   expect judge([datum(0.0, 5.0), sloppy] + others(2, 900.0, 0.0)) == :shown_by_other_points(2)
   expect judge([datum(0.0, 5.01), sloppy] + others(2, 900.0, 0.0)) == :not_mirrored
+  expect judge([datum(0.0, 5.0), sloppy] + others(3, 900.0, 0.0) + others(1, 0.0, 50.0))
+    == :shown_by_other_points(3)
 }
 
 test "other points can't overrule datums that are clearly mirrored" {
