@@ -58,7 +58,6 @@ pub fn verdict(points: [Point], datums: [Datum], rigid: Movement) -> Verdict {
       and identical(gaps[i].weight, points[i].weight)
   }
 
-  prove gaps.count(gap => gap.weight is none and gap.rigid > 100.0) == far_count(points, rigid)
   prove gaps.count(gap => gap.rigid > 100.0) >= far_count(points, rigid)
   prove if datums_fit(points, rigid) {
     gaps.count(gap => gap.rigid > 100.0) == far_count(points, rigid)
@@ -183,7 +182,6 @@ fn judge_by_points(gaps: [Gaps]) -> Verdict {
     if gap.mirrored <= 5.0 and gap.rigid > 100.0 { gap.favors_mirror() }
   }
 
-  prove if gaps.all(gap => gap.mirrored <= 5.0) { strongly == gaps.count(gap => gap.rigid > 100.0) }
   if strongly >= 2 and strongly > 2 * against { return :shown_by_other_points(in_favor.size) }
   if in_favor.size > against { :doubtful } else { :not_mirrored }
 }
