@@ -37,6 +37,11 @@ pub fn align(points: [Point]) -> Alignment {
     }
   }
 
+  // The count of datums, and whether their fit is unique, each decide one refusal.
+  claim if fails :too_few_datums(_) { points.count(point => point.weight is not none) < 3 }
+  claim if succeeds { fit.best(datums_of(points)).is_unique }
+  claim if fails :no_single_fit { not fit.best(datums_of(points)).is_unique }
+
   // Datums near a line get no numbers, and no others are refused as a line.
   claim if succeeds { are_clear_of_lines(datums_of(points)) }
   claim if fails :near_line(_, _) | :weighted_onto_line(_, _) {
