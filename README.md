@@ -44,9 +44,9 @@ It explains the problem on standard error, prints no gaps, and exits with 1 if:
 - The data is clearly a mirror image, as when an axis was recorded backward.
 - Many rotations fit equally well, as when names are swapped.
 
-Datums that share a plane are accepted. They can't show a mirror image by themselves, so measure
-some points well off that plane too. A mistake in the command or a file exits with 2, and a report
-that couldn't be written with 101. NOTES.md has the exact tolerances.
+Datums that share a plane, to within 2.5 mm, are accepted. They can't show a mirror image by
+themselves, so measure some points well off that plane too. A mistake in the command or a file exits
+with 2, and a report that couldn't be written with 101. NOTES.md has the exact tolerances.
 
 ## How sure it is
 
@@ -55,19 +55,40 @@ that couldn't be written with 101. NOTES.md has the exact tolerances.
 - The fit never stretches or mirrors. Its rotation keeps the axes at unit length, at right angles
   and right-handed, to within 1e-13. With coordinates up to 10 m and a shift up to 100 m, rounding
   included, the squared distance between two points changes by at most 0.001 mm².
-- Only datums influence the fit. Two accepted frames that differ only in their other points get
-  exactly the same movement. An accepted frame has at least three datums.
+- Only datums influence the fit. If two accepted frames have the same datums in the same order, they
+  get exactly the same movement, and the same gap at each point that they share. Their other points
+  may be bent, added, left out or in any row.
+- The fit is given every datum, with just the positions and weight that were read. That it finds the
+  best movement for them is only tested.
 - Each point that was read is paired with the reference point of its name, and pairing fails just
   when there's none. Each gets one residual: its position after the movement, minus its reference.
-- Given the gaps after the fit, a frame is never called a mirror image if they're all within 5 mm.
-  If its datums are, it takes at least two points that are over 100 mm off. Working out the gaps for
-  that check is only tested.
+  The remaining reference points are set aside as not measured.
+- An accepted frame has at least three datums, and a fit that was found to be unique. Their leverage
+  is at least 1 mm and 1% of their length, in both files, with their weights and with equal ones. A
+  frame is only refused on one of those grounds if it fails that check. Working out the leverage,
+  the length and whether a fit is unique is only tested.
+- If the datums share a plane, or the fit leaves them all within 5 mm, a frame is only refused as a
+  mirror image if two other points are over 100 mm off. If every point is within 5 mm, it isn't
+  warned of one either. Finding whether datums share a plane is only tested.
+- A frame is refused if a unique mirrored fit puts every point within 5 mm, while the plain fit
+  leaves two that aren't datums over 100 mm off. It's also refused if that fit does so for datums
+  that don't share a plane, while the plain fit leaves one over 15 mm off. That last proof takes the
+  gaps to be numbers, and not NaN. Finding the mirrored fit is only tested.
+- Apart from the help, nothing goes to standard output unless the frame was accepted, and a run that
+  succeeds prints just that frame's report. How the report spells the gaps is only tested.
+
+The proofs are about runs that finish. None says that the program can't crash.
 
 **Checked on every run:** the ranges of the numbers in the files, and that the quaternion which the
 rotation is built from has unit length.
 
 **Only tested**
 
-- That the fit is the best one. It's compared with known movements and with an independent search.
-- That lines and mirror images are refused, and that good datums are accepted, flat or not.
-- Reading the files, the report's text and warnings, and a scan of 200,000 points.
+- That the fit is the best one. It's compared with known movements and with an independent search,
+  and so are the reported gaps, with weights from 1e-9 to 1e9.
+- That the order of the datums changes only the rounding.
+- That datums scattered about a line are refused at any size, and that good datums are accepted,
+  flat or not.
+- Mirror images that are less plain than those above. Each tolerance in NOTES.md for them is tried
+  from both sides.
+- Reading the files, the report's text and warnings, the example above, and a scan of 200,000 points.
