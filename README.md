@@ -71,9 +71,9 @@ with 2, and a report that couldn't be written with 101. NOTES.md has the exact t
   mirror image if two other points are over 100 mm off. If every point is within 5 mm, it isn't
   warned of one either. Finding whether datums share a plane is only tested.
 - A frame is refused if a unique mirrored fit puts every point within 5 mm, while the plain fit
-  leaves two that aren't datums over 100 mm off. It's also refused if that fit does so for datums
-  that don't share a plane, while the plain fit leaves one over 15 mm off. That last proof takes the
-  gaps to be numbers, and not NaN. Finding the mirrored fit is only tested.
+  leaves two that aren't datums over 100 mm off. Datums that don't share a plane are enough by
+  themselves, if it puts them all within 5 mm while the plain fit leaves one over 15 mm off. That
+  proof takes the gaps to be numbers, and not NaN. Finding the mirrored fit is only tested.
 - Apart from the help, nothing goes to standard output unless the frame was accepted, and a run that
   succeeds prints just that frame's report. How the report spells the gaps is only tested.
 
