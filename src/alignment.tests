@@ -407,6 +407,34 @@ test "one datum on either side of the plane is enough to show a mirror image" {
   expect align(points) fails :mirrored_datums(_)
 }
 
+// The light fifth datum should be 4 mm above the floor, but was measured 2.5 mm below it.
+fn floor_with_low_datum(others: [Vector]) -> List<Point> {
+  var points = frame(floor + [vec3(900.0, 0.0, 4.0)], others)
+  points[4].weight = 0.01
+  points[4].measured -= vec3(0.0, 0.0, 6.5)
+  points
+}
+
+test "one low datum doesn't make a mirror image of a frame whose towers are in place" {
+  expect not align(floor_with_low_datum(towers)).may_be_mirrored
+  expect align(floor_with_low_datum(towers[..1])).may_be_mirrored
+}
+
+test "one low datum doesn't hide a mirror image that the towers show" {
+  var points = floor_with_low_datum(towers)
+  record_with(edit points, each(Slip.all))
+  expect align(points) fails :mirrored_points(2)
+  expect align(points[..6]).may_be_mirrored
+}
+
+test "small dents in the floor don't hide a mirror image that the towers show" {
+  var points = frame(floor, [vec3(500.0, 0.0, 4.0), vec3(900.0, 0.0, 4.0)] + towers)
+  for edit point in points[4..6] { point.measured -= vec3(0.0, 0.0, 8.0) }
+  record_with(edit points, each(Slip.all))
+  expect align(points) fails :mirrored_points(2)
+  expect align(points[..7]).may_be_mirrored
+}
+
 test "with flat datums, the other points decide whatever the weights" (seed: u64, slip: Slip) {
   var rng = random.new(seed)
   datums = (floor + [vec3(400.0, 0.0, 0.0), vec3(900.0, -400.0, 0.0)]).map(
