@@ -65,6 +65,22 @@ pub fn align(points: [Point]) -> Alignment {
         or not mirror.explains_datums(points, result.movement, mirrored))
   }
 
+  // If one fit explains the whole frame, then small errors can't hand the verdict to the other. One
+  // point that shows it is enough for a warning, and two settle it.
+  claim if succeeds {
+    shown = mirror.shown_backward(points, result.movement, mirror.mirrored_fit(datums_of(points)))
+    shown == 0 or (shown == 1 and result.may_be_mirrored)
+  }
+
+  claim if fails :mirrored_datums(_) | :mirrored_points(_) {
+    rigid = fit.best(datums_of(points)).movement
+    mirror.shown_forward(points, rigid, mirror.mirrored_fit(datums_of(points))) == 0
+  }
+
+  claim if succeeds and result.may_be_mirrored {
+    mirror.shown_forward(points, result.movement, mirror.mirrored_fit(datums_of(points))) <= 1
+  }
+
   datums = datums_of(points)
   if datums.size < 3 { fail Refusal.too_few_datums(datums.size) }
   if line_refusal(datums) is some(refusal) { fail refusal }

@@ -435,6 +435,31 @@ test "small dents in the floor don't hide a mirror image that the towers show" {
   expect align(points[..7]).may_be_mirrored
 }
 
+// This knows nothing of votes or planes. It only knows which way it recorded the frame.
+test "whatever small errors the floor has, the towers show which way the axes run" (
+  seed: u64,
+  slip: Slip,
+) {
+  var rng = random.new(seed)
+  (datum_count, other_count) = (rng.below(3), rng.below(4))
+  inner = List.filled_by(datum_count + other_count, _ => {
+    vec3(1800.0 * rng.float(), 800.0 * rng.float() - 400.0, 24.0 * rng.float() - 12.0)
+  })
+
+  var points = frame(floor + inner[..datum_count], copy inner[datum_count..] + towers)
+  for edit point in points[..4] { point.weight = random_weight(edit rng) }
+  for edit point in points[4..4 + datum_count] { point.weight = 0.01 * random_weight(edit rng) }
+  for edit point in points[4..4 + inner.size] {
+    point.measured += vec3(0.0, 0.0, 48.0 * rng.float() - 24.0)
+  }
+
+  measure(edit points, edit rng, 1.0)
+  expect not align(points).may_be_mirrored
+
+  record_with(edit points, slip)
+  expect refusal_of(points) is some(:mirrored_datums(_) | :mirrored_points(_))
+}
+
 test "with flat datums, the other points decide whatever the weights" (seed: u64, slip: Slip) {
   var rng = random.new(seed)
   datums = (floor + [vec3(400.0, 0.0, 0.0), vec3(900.0, -400.0, 0.0)]).map(

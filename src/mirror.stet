@@ -266,3 +266,20 @@ pub spec fn explains_datums(points: [Point], rigid: Movement, mirrored: Fit) -> 
 
   mirrored.is_unique and datums_match and has_far_datum
 }
+
+// If the mirrored fit puts every point within 20 mm, counts the points that aren't datums and that
+// the plain fit leaves over 200 mm off.
+pub spec fn shown_backward(points: [Point], rigid: Movement, mirrored: Fit) -> Int {
+  all_match = every point in points { mirrored_gap_after(mirrored.movement, point) <= 20.0 }
+  if not (mirrored.is_unique and all_match) { return 0 }
+  points.count(point => point.weight is none and gap_after(rigid, point) > 200.0)
+}
+
+// This is the same, with the two fits exchanged.
+pub spec fn shown_forward(points: [Point], rigid: Movement, mirrored: Fit) -> Int {
+  all_match = every point in points { gap_after(rigid, point) <= 20.0 }
+  if not all_match { return 0 }
+  points.count(
+    point => point.weight is none and mirrored_gap_after(mirrored.movement, point) > 200.0
+  )
+}
