@@ -45,6 +45,10 @@
 - Datums share a plane if their reference positions are all within 2.5 mm of the plane that fits
   them best with equal weights. Then they never clearly favor a fit, and only the other points are
   counted. A majority of all the points still gets a warning.
+- A point's say is its gap after the fit that it doesn't favor. It's decisive if its say is over
+  100 mm, while each point that favors the other fit has at most 100 mm, and under a tenth as much.
+  One decisive point that disagrees with the rules above turns their refusal or their silence into
+  a warning. Two settle it, either way. Datums that share a plane take no part in this.
 - If many mirrored fits are equally good, none of them counts as evidence.
 - If two datums outweigh the rest by roughly 1e6 in a slim layout, or 1e10 in a wide one, rounding
   could decide the rotation about their line, and they're refused as having many equal fits.

@@ -72,8 +72,13 @@ with 2, and a report that couldn't be written with 101. NOTES.md has the exact t
   warned of one either. Finding whether datums share a plane is only tested.
 - A frame is refused if a unique mirrored fit puts every point within 5 mm, while the plain fit
   leaves two that aren't datums over 100 mm off. Datums that don't share a plane are enough by
-  themselves, if it puts them all within 5 mm while the plain fit leaves one over 15 mm off. That
-  proof takes the gaps to be numbers, and not NaN. Finding the mirrored fit is only tested.
+  themselves, if it puts them all within 5 mm while the plain fit leaves one over 15 mm off, unless
+  it leaves another point over 150 mm off and three times as far as the plain fit does. That proof
+  takes the gaps to be numbers, and not NaN. Finding the mirrored fit is only tested.
+- Small errors can't hide a mirror image, or fake one. If a unique mirrored fit puts every point
+  within 20 mm, and the plain fit leaves two that aren't datums over 200 mm off, the frame is
+  refused. One such point gets at least a warning. With the two fits exchanged, one such point
+  rules out a refusal as a mirror image, and two rule out the warning too.
 - Apart from the help, nothing goes to standard output unless the frame was accepted, and a run that
   succeeds prints just that frame's report. How the report spells the gaps is only tested.
 

@@ -520,6 +520,16 @@ test "sound points or datums off the plane show that such damage is real" {
   expect not align(sagged(200.0, floor + towers[..1], [])).may_be_mirrored
 }
 
+test "a datum off the plane shows that a sag is real, up to about ten times its height" {
+  datums = floor + [vec3(900.0, 0.0, 40.0)]  // The mirrored fit leaves this one 64 mm off.
+  expect not align(sagged(300.0, datums, [])).may_be_mirrored
+  expect align(sagged(340.0, datums, [])) fails :mirrored_points(2)
+}
+
+test "no damage overrules a sound datum that's well off the plane" {
+  expect not align(sagged(5000.0, floor + towers[..1], [])).may_be_mirrored
+}
+
 test "a sound frame isn't called a mirror image when rounding decides both fits" (seed: u64) {
   var rng = random.new(seed), points = frame(floor[..3], towers)
   for edit point in points[..2] { point.weight = 1e9 }

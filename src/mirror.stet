@@ -19,6 +19,9 @@ const large_gap = 100.0
 // One fit is clearly better than the other if it makes a gap this many times smaller.
 const clear_ratio = 3.0
 
+// A large gap outweighs any number of gaps that are this many times smaller.
+const decisive_ratio = 10.0
+
 // How far a point is from its reference after the best fit, and after the best mirrored fit.
 data Gaps { weight: Weight?, rigid: F64, mirrored: F64 }
 
@@ -43,6 +46,13 @@ pub fn verdict(points: [Point], datums: [Datum], rigid: Movement) -> Verdict {
     is_refusal(result)
   }
 
+  claim shown_backward(points, rigid, mirrored_fit(datums)) == 0
+    or is_refusal(result)
+    or (shown_backward(points, rigid, mirrored_fit(datums)) == 1 and result is :doubtful)
+  claim shown_forward(points, rigid, mirrored_fit(datums)) == 0
+    or result is :not_mirrored
+    or (shown_forward(points, rigid, mirrored_fit(datums)) == 1 and result is :doubtful)
+
   mirrored = mirrored_fit(datums)
   if not mirrored.is_unique { return :not_mirrored }  // An arbitrary fit is no evidence.
 
@@ -63,7 +73,21 @@ pub fn verdict(points: [Point], datums: [Datum], rigid: Movement) -> Verdict {
     gaps.count(gap => gap.rigid > 100.0) == far_count(points, rigid)
   }
 
-  if share_a_plane(datums) { judge_flat(gaps) } else { judge(gaps) }
+  prove gaps.count(gap => gap.weight is none and gap.rigid > 200.0)
+    == points.count(point => point.weight is none and gap_after(rigid, point) > 200.0)
+  prove gaps.count(gap => gap.weight is none and gap.mirrored > 200.0) == points.count(
+    point => point.weight is none and mirrored_gap_after(mirrored.movement, point) > 200.0
+  )
+
+  if not share_a_plane(datums) { return overrule(judge(gaps), gaps) }
+
+  others = gaps.filter(gap => not gap.is_datum())
+  prove others.count(gap => gap.rigid > 100.0) == far_count(points, rigid)
+  prove others.count(gap => gap.weight is none and gap.rigid > 200.0)
+    == gaps.count(gap => gap.weight is none and gap.rigid > 200.0)
+  prove others.count(gap => gap.weight is none and gap.mirrored > 200.0)
+    == gaps.count(gap => gap.weight is none and gap.mirrored > 200.0)
+  overrule(judge_flat(gaps), others)
 }
 
 // Such datums are within an ordinary gap of their own mirror image, so their errors could make them
@@ -186,6 +210,89 @@ fn judge_by_points(gaps: [Gaps]) -> Verdict {
   if in_favor.size > against { :doubtful } else { :not_mirrored }
 }
 
+// The judges above give a few millimeters the same say as a meter. So one decisive point that
+// disagrees with them turns their verdict into a warning, and two reverse it.
+fn overrule(judged: Verdict, gaps: [Gaps]) -> Verdict {
+  claim if judged is :not_mirrored and gaps.all(gap => gap.rigid <= 5.0) { result is :not_mirrored }
+  claim if is_refusal(result) and not is_refusal(judged) {
+    gaps.count(gap => gap.rigid > 100.0) >= 2
+  }
+
+  // It takes a large gap against a refusal to lift it.
+  claim if is_refusal(judged) and gaps.all(gap => gap.mirrored <= 5.0) { is_refusal(result) }
+  claim if is_refusal(judged)
+      and gaps.any(gap => gap.mirrored <= 5.0 and gap.rigid > 15.0)
+      and not gaps.any(gap => gap.mirrored > 150.0 and gap.rigid * 3.0 < gap.mirrored) {
+    is_refusal(result)
+  }
+
+  // A fit that explains every point wins, whatever the judges said.
+  claim if gaps.all(gap => gap.mirrored <= 20.0) {
+    shown = gaps.count(gap => gap.weight is none and gap.rigid > 200.0)
+    shown == 0 or is_refusal(result) or (shown == 1 and result is :doubtful)
+  }
+
+  claim if gaps.all(gap => gap.rigid <= 20.0) {
+    shown = gaps.count(gap => gap.weight is none and gap.mirrored > 200.0)
+    shown == 0 or result is :not_mirrored or (shown == 1 and result is :doubtful)
+  }
+
+  exchanged = gaps.map(gap => gap.exchanged())
+  (for_mirror, for_rigid) = (decisive_for_mirror(gaps), decisive_for_mirror(exchanged))
+  prove exchanged.count(gap => gap.weight is none and gap.rigid > 200.0)
+    == gaps.count(gap => gap.weight is none and gap.mirrored > 200.0)
+
+  if for_rigid >= 2 { return :not_mirrored }
+  if judged is :shown_by_datums(_) | :shown_by_other_points(_) {
+    return if for_rigid == 1 { :doubtful } else { judged }
+  }
+
+  if for_mirror >= 2 {
+    return :shown_by_other_points(gaps.count(gap => gap.favors_mirror()))
+  }
+
+  if for_mirror == 1 { :doubtful } else { judged }
+}
+
+// Counts the points that favor the mirror by a large gap, which dwarfs every gap against it. A
+// large gap against it is never dwarfed, so a sound datum well off the plane can't be overruled.
+fn decisive_for_mirror(gaps: [Gaps]) -> Int {
+  claim result >= 0 and result <= gaps.count(gap => gap.rigid > 100.0)
+  claim if gaps.all(gap => gap.mirrored <= 20.0) {
+    result >= gaps.count(gap => gap.weight is none and gap.rigid > 200.0)
+  }
+
+  claim if result > 0 and gaps.any(gap => gap.rigid <= 5.0 and gap.mirrored > 15.0) {
+    gaps.any(gap => gap.rigid > 150.0 and gap.mirrored * 3.0 < gap.rigid)
+  }
+
+  var against = 0.0
+  for at, gap in gaps {
+    invariant against >= 0.0
+    invariant if gaps.all(other => other.mirrored <= 20.0) { against <= 20.0 }
+    invariant every i in 0..at {
+      if gaps[i].favors_rigid() { gaps[i].mirrored <= against }
+    }
+
+    if gap.favors_rigid() { against = max(against, gap.mirrored) }
+  }
+
+  if against > large_gap { return 0 }
+  needed = max(large_gap, against * decisive_ratio)
+  prove if against <= 20.0 { needed <= 200.0 }
+  prove if against > 15.0 { needed >= 150.0 }
+  prove every gap in gaps {
+    if gap.rigid <= 5.0 and gap.mirrored > 15.0 { gap.favors_rigid() }
+  }
+
+  prove every gap in gaps {
+    if gap.mirrored <= 20.0 and gap.rigid > 200.0 { gap.favors_mirror() }
+  }
+
+  gaps.count(gap => gap.favors_mirror() and gap.rigid > needed)
+}
+
+fn Gaps.exchanged(self) -> Gaps { Gaps { ..self, rigid: @mirrored, mirrored: @rigid } }
 fn Gaps.is_datum(self) -> Bool { @weight is not none }
 fn Gaps.favors_rigid(self) -> Bool { is_clearly_smaller(@rigid, @mirrored) }
 fn Gaps.favors_mirror(self) -> Bool { is_clearly_smaller(@mirrored, @rigid) }
@@ -264,7 +371,12 @@ pub spec fn explains_datums(points: [Point], rigid: Movement, mirrored: Fit) -> 
     point.weight is not none and gap_after(rigid, point) > 15.0
   }
 
-  mirrored.is_unique and datums_match and has_far_datum
+  is_contradicted = any point in points {
+    mirrored_gap = mirrored_gap_after(mirrored.movement, point)
+    mirrored_gap > 150.0 and gap_after(rigid, point) * 3.0 < mirrored_gap
+  }
+
+  mirrored.is_unique and datums_match and has_far_datum and not is_contradicted
 }
 
 // If the mirrored fit puts every point within 20 mm, counts the points that aren't datums and that

@@ -53,12 +53,12 @@ test "a datum that's as far off either way doesn't make smaller gaps count" {
     == :shown_by_other_points(3)
 }
 
-test "other points can't overrule datums that are clearly mirrored" {
+test "other points can't outvote datums that are clearly mirrored" {
   expect judge(others(9, 0.0, 900.0) + [datum(30.0, 0.0)])
     == :shown_by_datums(Evidence { rigid: 30.0, mirrored: 0.0 })
 }
 
-test "other points only count if the datums don't clearly favor the plain fit" {
+test "other points only get a vote if the datums don't clearly favor the plain fit" {
   mirrored = others(9, 900.0, 0.0)
   expect judge([anchor, datum(9.99, 30.0)] + mirrored) == :not_mirrored
   expect judge([anchor, datum(10.0, 30.0)] + mirrored) == :shown_by_other_points(9)
@@ -105,4 +105,38 @@ test "datums that share a plane can cause a warning, but never cause or prevent 
   expect judge_flat(List.filled(3, datum(0.0, 900.0)) + others(1, 50.0, 0.0)) == :doubtful
   expect judge_flat(List.filled(3, datum(0.0, 900.0)) + others(2, 900.0, 0.0))
     == :shown_by_other_points(2)
+}
+
+test "a point is decisive if it's over 100 mm off, and ten times as far as any against it" {
+  expect decisive_for_mirror(flat + others(1, 100.01, 0.0) + others(9, 100.0, 0.0)) == 1
+  expect decisive_for_mirror(others(1, 300.0, 99.9) + others(9, 300.0, 100.0)) == 1
+  against = others(9, 0.0, 6.0) + [datum(9.0, 30.0)] + others(9, 0.0, 6.0)
+  expect decisive_for_mirror(against + others(2, 300.01, 0.0) + others(9, 300.0, 0.0)) == 2
+
+  // A point that's bent either way isn't against it.
+  expect decisive_for_mirror(others(1, 300.0, 900.0) + others(2, 101.0, 0.0)) == 2
+}
+
+test "no point is decisive if a gap against it is over 100 mm" {
+  expect decisive_for_mirror([datum(0.0, 100.0)] + others(2, 7000.0, 2000.0)) == 2
+  expect decisive_for_mirror([datum(0.0, 100.01)] + others(2, 7000.0, 2000.0)) == 0
+}
+
+fn overruled(judged: Verdict, for_mirror: Int, for_rigid: Int) -> Verdict {
+  overrule(judged, others(for_mirror, 900.0, 0.0) + others(for_rigid, 0.0, 900.0))
+}
+
+// One decisive point that disagrees gets a warning, and two win. Equal ones cancel.
+test overruled {
+  :not_mirrored, 0, 1             => :not_mirrored
+  :not_mirrored, 1, 0             => :doubtful
+  :not_mirrored, 2, 0             => :shown_by_other_points(2)
+  :not_mirrored, 9, 1             => :not_mirrored
+  :doubtful, 0, 1                 => :doubtful
+  :doubtful, 0, 2                 => :not_mirrored
+  :doubtful, 3, 0                 => :shown_by_other_points(3)
+  :shown_by_other_points(7), 2, 0 => :shown_by_other_points(7)
+  :shown_by_other_points(7), 0, 1 => :doubtful
+  :shown_by_other_points(7), 0, 2 => :not_mirrored
+  :shown_by_other_points(7), 1, 9 => :shown_by_other_points(7)
 }
