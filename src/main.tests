@@ -193,6 +193,31 @@ test "a mirror image is refused and explained" with scenarios {
   })
 }
 
+test "a mirror image is explained by a datum that shows it" with scenarios {
+  // The floor's twist is reversed, but the light datum above it is where it should be.
+  twisted = """
+    name,x,y,z
+    a,900,500,3
+    b,900,-500,-3
+    c,-900,-500,3
+    d,-900,500,-3
+    e,0,0,20
+    """
+  reversed = """
+    name,x,y,z,weight
+    a,900,500,-3,1
+    b,900,-500,3,1
+    c,-900,-500,-3,1
+    d,-900,500,3,1
+    e,0,0,20,0.0001
+    """
+  with_tool(() => {
+    write_file("ref.csv", twisted)
+    expect gauge(reversed).stderr.lines()[1]
+      == "The best fit leaves a datum 6.00 mm off, but mirrored it's only 0.00 mm off."
+  })
+}
+
 test "with flat datums, one mirrored point gets a warning and two get a refusal" with scenarios {
   backward = bent.replace("932", "-320")
   with_tool(() => {
