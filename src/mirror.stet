@@ -26,7 +26,9 @@ const decisive_ratio = 10.0
 data Gaps { weight: Weight?, rigid: F64, mirrored: F64 }
 
 // The largest gap at a datum after each fit.
-pub data Evidence { rigid: F64, mirrored: F64 }
+pub type Evidence { pub readonly rigid: F64, pub readonly mirrored: F64 }
+  // The technician reads these as the reason for a refusal, so they have to bear it out.
+  claim @rigid > 5.0 and @mirrored * 3.0 < @rigid
 
 pub type Verdict =
   | not_mirrored
