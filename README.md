@@ -79,6 +79,7 @@ with 2, and a report that couldn't be written with 101. NOTES.md has the exact t
   within 20 mm, and the plain fit leaves two that aren't datums over 200 mm off, the frame is
   refused. One such point gets at least a warning. With the two fits exchanged, one such point
   rules out a refusal as a mirror image, and two rule out the warning too.
+- When datums are refused as a mirror image, the two gaps given as the reason do favor the mirror.
 - Apart from the help, nothing goes to standard output unless the frame was accepted, and a run that
   succeeds prints just that frame's report. How the report spells the gaps is only tested.
 

@@ -187,7 +187,7 @@ test "a mirror image is refused and explained" with scenarios {
   with_tool(() => {
     expect gauge(backward) == failure(1, """
       the measured datums are a mirror image of the reference, which no turn or shift can undo.
-      The best fit leaves a datum 533.80 mm off, but mirrored they're all within 0.00 mm.
+      The best fit leaves a datum 533.80 mm off, but mirrored it's only 0.00 mm off.
       Check whether an axis was recorded backward, two axes were swapped, or left and right were.
       """)
   })

@@ -25,7 +25,7 @@ const decisive_ratio = 10.0
 // How far a point is from its reference after the best fit, and after the best mirrored fit.
 data Gaps { weight: Weight?, rigid: F64, mirrored: F64 }
 
-// The largest gap at a datum after each fit.
+// One datum's gap after each fit.
 pub type Evidence { pub readonly rigid: F64, pub readonly mirrored: F64 }
   // The technician reads these as the reason for a refusal, so they have to bear it out.
   claim @rigid > 5.0 and @mirrored * 3.0 < @rigid
@@ -153,8 +153,9 @@ fn judge(gaps: [Gaps]) -> Verdict {
   }
 
   // Some datum has to favor a fit by itself. Otherwise noise could decide the weighted measure.
-  if mirrored.is_clearly_below(rigid) and gaps.any(gap => gap.is_datum() and gap.favors_mirror()) {
-    return :shown_by_datums(Evidence { rigid: rigid.worst, mirrored: mirrored.worst })
+  in_favor = gaps.filter(gap => gap.is_datum() and gap.favors_mirror())
+  if mirrored.is_clearly_below(rigid) and in_favor.max_by(gap => gap.rigid) is some(plainest) {
+    return :shown_by_datums(Evidence { rigid: plainest.rigid, mirrored: plainest.mirrored })
   }
 
   if rigid.is_clearly_below(mirrored) and gaps.any(gap => gap.is_datum() and gap.favors_rigid()) {

@@ -28,7 +28,7 @@ test "datums are mirrored if their weighted root mean square is cut to under a t
   scale: F64 = each(1e-6, 1.0, 1e9)
   explained = datum(30.0, 0.0, scale)
   expect judge([explained, datum(60.0, 60.0, scale / 32.1)])
-    == :shown_by_datums(Evidence { rigid: 60.0, mirrored: 60.0 })
+    == :shown_by_datums(Evidence { rigid: 30.0, mirrored: 0.0 })
   expect judge([explained, datum(60.0, 60.0, scale / 31.9)]) == :doubtful
 }
 
