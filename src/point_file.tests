@@ -73,6 +73,11 @@ test "a weight has to be a number in range" {
   expect problem_with("a,1,2,3,1e-9") is none and problem_with("a,1,2,3,1e9") is none
 }
 
+test "a weight that's too small to store isn't taken for 0" {
+  cell = each("1e-400", "-1e-400")
+  expect problem_with("a,1,2,3,{cell}") == :bad_weight(cell)
+}
+
 test "the header has to name each column once" {
   expect parse("", :measured) fails Invalid { line: 1, problem: :missing_column("name") }
   expect parse("name,x,y\n", :measured) fails Invalid { line: 1, problem: :missing_column("z") }
