@@ -78,6 +78,31 @@ test "a weight that's too small to store isn't taken for 0" {
   expect problem_with("a,1,2,3,{cell}") == :bad_weight(cell)
 }
 
+type Digit = Int where 0 <= it <= 9
+type Exponent = Int where -999 <= it <= 999
+
+// The answer comes from the digits as they're written, and not from a float.
+test "however a weight is spelled, only zero means that it's not a datum" (
+  digit: Digit,
+  exponent: Exponent,
+) {
+  sign = each("", "+", "-")
+  in_full = if exponent < 0 {
+    "0.{"0".repeat(-exponent - 1)}{digit}"
+  } else {
+    "{digit}{"0".repeat(exponent)}"
+  }
+
+  cell = sign + each(in_full, "{digit}e{exponent}", "0{digit}.0E{exponent}")
+  is_in_range = sign != "-" and (-9 <= exponent <= 8 or (exponent == 9 and digit == 1))
+  if digit == 0 or is_in_range {
+    entry = parse("name,x,y,z,weight\na,1,2,3,{cell}", :measured).values()[0]
+    expect (entry.weight is none) == (digit == 0)
+  } else {
+    expect problem_with("a,1,2,3,{cell}") == :bad_weight(cell)
+  }
+}
+
 test "the header has to name each column once" {
   expect parse("", :measured) fails Invalid { line: 1, problem: :missing_column("name") }
   expect parse("name,x,y\n", :measured) fails Invalid { line: 1, problem: :missing_column("z") }
