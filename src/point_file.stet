@@ -99,8 +99,13 @@ fn weight_in(row: Row) -> Weight? {
   cell = cell_in(row, "weight")
   if cell.is_empty() { return none }
   number = cell.to_float() else fail invalid(row.reader, :bad_weight(cell))
-  if number == 0.0 { return none }
+  if is_written_as_zero(cell) { return none }
   Weight.of(number) else fail invalid(row.reader, :bad_weight(cell))
+}
+
+// This goes by the digits, since a number such as 1e-400 rounds to 0 as it's read.
+fn is_written_as_zero(number: Str) -> Bool {
+  not number.lower_ascii().cut('e').0.bytes.any(byte => byte is '1'..='9')
 }
 
 pub fn Problem.message(self) -> Text {
