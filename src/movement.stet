@@ -55,8 +55,12 @@ pub proof fn keeps_distances(movement: Movement, a: Vector, b: Vector) {
 }
 
 // `apply` puts each axis where the rotation says, so the axes' claims rule out a mirror image.
-pub proof fn follows_axes(rotation: Rotation) {
-  claim rotation.apply(vec3(1.0, 0.0, 0.0)) == rotation.x
-  claim rotation.apply(vec3(0.0, 1.0, 0.0)) == rotation.y
-  claim rotation.apply(vec3(0.0, 0.0, 1.0)) == rotation.z
+pub proof fn follows_axes(movement: Movement) {
+  require is_within(movement.shift, 1e10)  // No two positions in the files are this far apart.
+
+  spec rotation = movement.rotation
+  claim movement.apply(Vector.zero()) == movement.shift
+  claim movement.apply(vec3(1.0, 0.0, 0.0)) == rotation.x + movement.shift
+  claim movement.apply(vec3(0.0, 1.0, 0.0)) == rotation.y + movement.shift
+  claim movement.apply(vec3(0.0, 0.0, 1.0)) == rotation.z + movement.shift
 }
