@@ -70,6 +70,8 @@ with 2, and a report that couldn't be written with 101. NOTES.md has the exact t
 - If the datums share a plane, or the fit leaves them all within 5 mm, a frame is only refused as a
   mirror image if two other points are over 100 mm off. If every point is within 5 mm, it isn't
   warned of one either. Finding whether datums share a plane is only tested.
+- However badly a frame is bent, it's only refused as a mirror image, or warned of one, if the
+  mirrored fit would cut some gap of over 5 mm to under a third.
 - A frame is refused if a unique mirrored fit puts every point within 5 mm, while the plain fit
   leaves two that aren't datums over 100 mm off. Datums that don't share a plane are enough by
   themselves, if it puts them all within 5 mm while the plain fit leaves one over 15 mm off, unless

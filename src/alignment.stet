@@ -57,6 +57,16 @@ pub fn align(points: [Point]) -> Alignment {
 
   claim if succeeds and mirror.all_fit(points, result.movement) { not result.may_be_mirrored }
 
+  // Nor is damage, however large, unless a mirror image would explain some of it.
+  claim if fails :mirrored_datums(_) | :mirrored_points(_) {
+    rigid = fit.best(datums_of(points)).movement
+    mirror.explains_a_gap(points, rigid, mirror.mirrored_fit(datums_of(points)))
+  }
+
+  claim if succeeds and result.may_be_mirrored {
+    mirror.explains_a_gap(points, result.movement, mirror.mirrored_fit(datums_of(points)))
+  }
+
   // A plain mirror image gets no numbers.
   claim if succeeds {
     mirrored = mirror.mirrored_fit(datums_of(points))

@@ -43,6 +43,7 @@ pub fn verdict(points: [Point], datums: [Datum], rigid: Movement) -> Verdict {
     far_count(points, rigid) >= 2
   }
 
+  claim if result is not :not_mirrored { explains_a_gap(points, rigid, mirrored_fit(datums)) }
   claim if explains_frame(points, rigid, mirrored_fit(datums)) { is_refusal(result) }
   claim if explains_datums(points, rigid, mirrored_fit(datums)) and not share_a_plane(datums) {
     is_refusal(result)
@@ -81,10 +82,29 @@ pub fn verdict(points: [Point], datums: [Datum], rigid: Movement) -> Verdict {
     point => point.weight is none and mirrored_gap_after(mirrored.movement, point) > 200.0
   )
 
-  if not share_a_plane(datums) { return overrule(judge(gaps), gaps) }
+  prove gaps.count(gap => gap.weight is none and gap.rigid > 100.0) == far_count(points, rigid)
+  if share_a_plane(datums) { flat_verdict(gaps) } else { overrule(judge(gaps), gaps) }
+}
+
+fn flat_verdict(gaps: [Gaps]) -> Verdict {
+  claim if result is not :not_mirrored {
+    gaps.any(gap => gap.rigid > 5.0 and gap.mirrored * 3.0 < gap.rigid)
+  }
+
+  claim if is_refusal(result) {
+    gaps.count(gap => gap.weight is none and gap.rigid > 100.0) >= 2
+  }
+
+  claim if gaps.all(gap => gap.mirrored <= 5.0)
+      and gaps.count(gap => gap.weight is none and gap.rigid > 100.0) >= 2 {
+    is_refusal(result)
+  }
+
+  claim follows_close_fit(gaps, result)
 
   others = gaps.filter(gap => not gap.is_datum())
-  prove others.count(gap => gap.rigid > 100.0) == far_count(points, rigid)
+  prove others.count(gap => gap.rigid > 100.0)
+    == gaps.count(gap => gap.weight is none and gap.rigid > 100.0)
   prove others.count(gap => gap.weight is none and gap.rigid > 200.0)
     == gaps.count(gap => gap.weight is none and gap.rigid > 200.0)
   prove others.count(gap => gap.weight is none and gap.mirrored > 200.0)
@@ -169,7 +189,10 @@ fn judge(gaps: [Gaps]) -> Verdict {
 // the other points decide, and the datums can only add a warning.
 fn judge_flat(gaps: [Gaps]) -> Verdict {
   claim result is not :shown_by_datums(_)
-  claim if gaps.all(gap => gap.rigid <= 5.0) { result is :not_mirrored }
+  claim if result is not :not_mirrored {
+    gaps.any(gap => gap.rigid > 5.0 and gap.mirrored * 3.0 < gap.rigid)
+  }
+
   claim if is_refusal(result) {
     gaps.count(gap => gap.weight is none and gap.rigid > 100.0) >= 2
   }
@@ -216,7 +239,10 @@ fn judge_by_points(gaps: [Gaps]) -> Verdict {
 // The judges above give a few millimeters the same say as a meter. So one decisive point that
 // disagrees with them turns their verdict into a warning, and two reverse it.
 fn overrule(judged: Verdict, gaps: [Gaps]) -> Verdict {
-  claim if judged is :not_mirrored and gaps.all(gap => gap.rigid <= 5.0) { result is :not_mirrored }
+  claim if judged is :not_mirrored and result is not :not_mirrored {
+    gaps.any(gap => gap.rigid > 5.0 and gap.mirrored * 3.0 < gap.rigid)
+  }
+
   claim if is_refusal(result) and not is_refusal(judged) {
     gaps.count(gap => gap.rigid > 100.0) >= 2
   }
@@ -229,16 +255,7 @@ fn overrule(judged: Verdict, gaps: [Gaps]) -> Verdict {
     is_refusal(result)
   }
 
-  // A fit that explains every point wins, whatever the judges said.
-  claim if gaps.all(gap => gap.mirrored <= 20.0) {
-    shown = gaps.count(gap => gap.weight is none and gap.rigid > 200.0)
-    shown == 0 or is_refusal(result) or (shown == 1 and result is :doubtful)
-  }
-
-  claim if gaps.all(gap => gap.rigid <= 20.0) {
-    shown = gaps.count(gap => gap.weight is none and gap.mirrored > 200.0)
-    shown == 0 or result is :not_mirrored or (shown == 1 and result is :doubtful)
-  }
+  claim follows_close_fit(gaps, result)
 
   exchanged = gaps.map(gap => gap.exchanged())
   (for_mirror, for_rigid) = (decisive_for_mirror(gaps), decisive_for_mirror(exchanged))
@@ -261,6 +278,10 @@ fn overrule(judged: Verdict, gaps: [Gaps]) -> Verdict {
 // large gap against it is never dwarfed, so a sound datum well off the plane can't be overruled.
 fn decisive_for_mirror(gaps: [Gaps]) -> Int {
   claim result >= 0 and result <= gaps.count(gap => gap.rigid > 100.0)
+  claim if result > 0 {
+    gaps.any(gap => gap.rigid > 5.0 and gap.mirrored * 3.0 < gap.rigid)
+  }
+
   claim if gaps.all(gap => gap.mirrored <= 20.0) {
     result >= gaps.count(gap => gap.weight is none and gap.rigid > 200.0)
   }
@@ -336,6 +357,17 @@ pub spec fn is_refusal(found: Verdict) -> Bool {
   found is :shown_by_datums(_) | :shown_by_other_points(_)
 }
 
+// A fit that puts every point within 20 mm wins, if the other leaves two over 200 mm off. With
+// just one, the verdict may be a warning.
+spec fn follows_close_fit(gaps: [Gaps], found: Verdict) -> Bool {
+  backward = gaps.count(gap => gap.weight is none and gap.rigid > 200.0)
+  forward = gaps.count(gap => gap.weight is none and gap.mirrored > 200.0)
+  heeds_mirror = backward == 0 or is_refusal(found) or (backward == 1 and found is :doubtful)
+  heeds_rigid = forward == 0 or found is :not_mirrored or (forward == 1 and found is :doubtful)
+  (heeds_mirror or not gaps.all(gap => gap.mirrored <= 20.0))
+    and (heeds_rigid or not gaps.all(gap => gap.rigid <= 20.0))
+}
+
 spec fn gap_after(movement: Movement, point: Point) -> F64 {
   (movement.apply(point.measured) - point.reference).length()
 }
@@ -356,6 +388,13 @@ pub spec fn datums_fit(points: [Point], rigid: Movement) -> Bool {
 // Counts the points that aren't datums, and are over 100 mm off.
 pub spec fn far_count(points: [Point], rigid: Movement) -> Int {
   points.count(point => point.weight is none and gap_after(rigid, point) > 100.0)
+}
+
+pub spec fn explains_a_gap(points: [Point], rigid: Movement, mirrored: Fit) -> Bool {
+  any point in points {
+    gap = gap_after(rigid, point)
+    gap > 5.0 and mirrored_gap_after(mirrored.movement, point) * 3.0 < gap
+  }
 }
 
 pub spec fn explains_frame(points: [Point], rigid: Movement, mirrored: Fit) -> Bool {
