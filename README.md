@@ -83,7 +83,8 @@ with 2, and a report that couldn't be written with 101. NOTES.md has the exact t
   rules out a refusal as a mirror image, and two rule out the warning too.
 - When datums are refused as a mirror image, the two gaps given as the reason do favor the mirror.
 - Apart from the help, nothing goes to standard output unless the frame was accepted, and a run that
-  succeeds prints just that frame's report. How the report spells the gaps is only tested.
+  succeeds prints just that frame's report. The two files are never mixed up, and a refusal or a
+  failure never exits with 0. How the report spells the gaps is only tested.
 
 The proofs are about runs that finish. None says that the program can't crash.
 

@@ -59,6 +59,15 @@ fn run(options: Options) {
     }
   }
 
+  // Each file plays the part that the command line gave it.
+  claim before load(file, kind) {
+    identical(file, if kind is :measured { options.measured } else { options.reference })
+  }
+
+  claim before survey.pair(first, second) {
+    load(kind: :measured) returned first and load(kind: :reference) returned second
+  }
+
   measured = load(options.measured, :measured)
   reference = load(options.reference, :reference)
   paired = survey.pair(measured, reference) catch e {
@@ -77,6 +86,9 @@ fn run(options: Options) {
 }
 
 fn main() -> u8 {
+  // A run that didn't print its whole report never looks like a success to a script.
+  claim if result == 0 and run called { run returned _ }
+
   options = cli.read<Options>("frame-gauge") catch e { return cli.report(e) }
   run(options) catch failure {
     io.print_error("frame-gauge: {failure.message}")
