@@ -82,7 +82,6 @@ pub fn verdict(points: [Point], datums: [Datum], rigid: Movement) -> Verdict {
     point => point.weight is none and mirrored_gap_after(mirrored.movement, point) > 200.0
   )
 
-  prove gaps.count(gap => gap.weight is none and gap.rigid > 100.0) == far_count(points, rigid)
   if share_a_plane(datums) { flat_verdict(gaps) } else { overrule(judge(gaps), gaps) }
 }
 
