@@ -6,10 +6,21 @@
   the fit, and also to refuse when "the data" clearly calls for a mirror image. Datums that share a
   plane, as any three do, fit just as well with an axis backward, and the report would then show a
   sound frame as badly bent. So when the datums can't tell, the other points may cause a refusal or
-  a warning. They never change the fit.
+  a warning. They may also overrule datums whose evidence is ten times smaller than theirs. The cost
+  is that two rail ends which really have sagged 680 mm, to just where their mirror images would be,
+  outweigh a datum that's only 40 mm above the floor. They never change the fit.
+- **Is a warning enough for a shallow mirror image?** With flat datums and no point over 50 mm off
+  their plane, a backward axis gets a warning and its numbers, however many points show it, since a
+  sag can look the same. The alternative is to refuse when many points agree.
 - **How flat is "share a plane"?** Within 2.5 mm of one, which puts the datums within 5 mm of their
   own mirror image. Uneven weights can magnify ordinary errors until such datums seem to favor
   either fit, so by themselves they get a warning at most, even if an axis really is backward.
+- **Should weak datums get a warning, or a stricter limit?** A triangle 100 mm long and 2.2 mm high
+  passes the line check, and an error of 0.3 mm in it shows a sound point 1 m to the side as 135 mm
+  off, with no warning. The alternative is to warn when points are far out for the datums' leverage.
+- **Should datums that fit very badly be refused?** Swapped names can leave a datum 600 mm off, and
+  the rotation decided by noise. That gets a warning and its numbers, since the spec names no such
+  refusal, and the gaps help to find the mistake.
 - **Which file marks the datums?** The measured one, since which landmarks can be trusted depends
   on where this vehicle was hit.
 
@@ -30,7 +41,8 @@
   to be UTF-8.
 - A weight above 0 in the reference is refused, which also catches files given in the wrong order.
 - Coordinates may be from -1e9 to 1e9, and weights from 1e-9 to 1e9, so that the arithmetic stays
-  accurate. There's no limit on the number of points.
+  accurate. Only a weight that's blank or written as zero means "not a datum". There's no limit on
+  the number of points.
 - Rows are in the measured file's order. Reference points that weren't measured are listed below them.
 - Datums are very near a line if their leverage is under 1% of their length, or under 1 mm. Leverage
   is Σwd² / Σwd, where d is a datum's distance from a principal axis and w is its weight. They have

@@ -42,11 +42,13 @@ It explains the problem on standard error, prints no gaps, and exits with 1 if:
 - There are fewer than three datums.
 - The datums lie on or very near one line. Three datums need a triangle about 2% as high as it's long.
 - The data is clearly a mirror image, as when an axis was recorded backward.
-- Many rotations fit equally well, as when names are swapped.
+- Many rotations fit equally well. Swapped names can cause that, but they usually only get a warning
+  that a datum is far off.
 
 Datums that share a plane, to within 2.5 mm, are accepted. They can't show a mirror image by
 themselves, so measure some points well off that plane too. A mistake in the command or a file exits
-with 2, and a report that couldn't be written with 101. NOTES.md has the exact tolerances.
+with 2, and a report that couldn't be written with 101, or with 141 if its pipe was closed. NOTES.md
+has the exact tolerances.
 
 ## How sure it is
 
@@ -77,14 +79,15 @@ with 2, and a report that couldn't be written with 101. NOTES.md has the exact t
   themselves, if it puts them all within 5 mm while the plain fit leaves one over 15 mm off, unless
   it leaves another point over 150 mm off and three times as far as the plain fit does. That proof
   takes the gaps to be numbers, and not NaN. Finding the mirrored fit is only tested.
-- Small errors can't hide a mirror image, or fake one. If a unique mirrored fit puts every point
-  within 20 mm, and the plain fit leaves two that aren't datums over 200 mm off, the frame is
-  refused. One such point gets at least a warning. With the two fits exchanged, one such point
-  rules out a refusal as a mirror image, and two rule out the warning too.
-- When datums are refused as a mirror image, the two gaps given as the reason do favor the mirror.
+- If a unique mirrored fit puts every point within 20 mm, and the plain fit leaves two that aren't
+  datums over 200 mm off, the frame is refused. One such point gets at least a warning. With the two
+  fits exchanged, one such point rules out a refusal as a mirror image, and two rule out the warning
+  too.
+- When datums are refused as a mirror image, the two gaps kept as the reason do favor the mirror.
 - Apart from the help, nothing goes to standard output unless the frame was accepted, and a run that
-  succeeds prints just that frame's report. The two files are never mixed up, and a refusal or a
-  failure never exits with 0. How the report spells the gaps is only tested.
+  succeeds prints just that frame's report. The two files are never mixed up. Once the command line
+  is accepted, a refusal or a failure never exits with 0. How the report spells the gaps, and the
+  reason for a refusal, is only tested.
 
 The proofs are about runs that finish. None says that the program can't crash.
 
@@ -100,4 +103,5 @@ rotation is built from has unit length.
   flat or not.
 - Mirror images that are less plain than those above. Each tolerance in NOTES.md for them is tried
   from both sides.
+- That a sound datum well off the plane of the others shows damage to be real, and not mirrored.
 - Reading the files, the report's text and warnings, the example above, and a scan of 200,000 points.

@@ -143,7 +143,7 @@ fn judge(gaps: [Gaps]) -> Verdict {
     gaps.any(gap => gap.weight is not none and gap.rigid > 5.0 and gap.mirrored * 3.0 < gap.rigid)
   }
 
-  // A mirror image that explains the datums, or else the whole frame, is never let through.
+  // A mirror image that explains the datums, or else the whole frame, is always judged to be one.
   claim if gaps.all(gap => gap.weight is none or (gap.mirrored <= 5.0 and not gap.rigid.is_nan()))
       and gaps.any(gap => gap.weight is not none and gap.rigid > 15.0) {
     result is :shown_by_datums(_)
