@@ -15,9 +15,6 @@
 - **How flat is "share a plane"?** Within 2.5 mm of one, which puts the datums within 5 mm of their
   own mirror image. Uneven weights can magnify ordinary errors until such datums seem to favor
   either fit, so by themselves they get a warning at most, even if an axis really is backward.
-- **Should weak datums get a warning, or a stricter limit?** A triangle 100 mm long and 2.2 mm high
-  passes the line check, and an error of 0.3 mm in it shows a sound point 1 m to the side as 135 mm
-  off, with no warning. The alternative is to warn when points are far out for the datums' leverage.
 - **Should datums that fit very badly be refused?** Swapped names can leave a datum 600 mm off, and
   the rotation decided by noise. That gets a warning and its numbers, since the spec names no such
   refusal, and the gaps help to find the mistake.
@@ -32,6 +29,9 @@
 4. Every point that I measured is reported, against the reference point of the same name.
 5. If my datums can't fix the rotation, as when they lie along one line, I get no numbers.
 6. A clear mirror image is refused and explained, but good datums that share a plane are accepted.
+7. If my datums magnify measuring errors more than 3.0 times at a point that I measured, the report
+   names that point, and it names no other in that warning.
+8. That warning never changes a gap, a refusal or the exit code.
 
 ## Other rules
 
@@ -66,3 +66,5 @@
   could decide the rotation about their line, and they're refused as having many equal fits.
 - A datum that's over 3 mm off after the fit gets a warning. Warnings end the report, and the exit
   code stays 0.
+- A magnification is rounded to one decimal before it's compared with 3.0. Its warning comes after
+  any others, and lists the points in the order of the rows.

@@ -1,8 +1,11 @@
 // These tests run the real main on a simulated machine.
 import random
+import vectors { vec3 }
 import server/scenarios { CommandResult, run_command, start_command, write_file }
 import ./movement { Vector }
-import ./samples { floor, random_pose, random_vector, random_weight, towers }
+import ./nudge { nudged_magnifications }
+import ./samples { floor, random_pose, random_vector, random_weight, towers, triangle }
+import ./survey { Point }
 
 const reference = """
   name,x,y,z
@@ -351,6 +354,58 @@ test "that warning comes after the others" with scenarios {
     Before trusting those gaps, add a sound datum near them, or well to one side of the others.
 
     """)
+}
+
+// Returns datums that range from a slim strip to a wide spread, among damaged points near and far.
+fn frame_of_any_width(edit rng: random.Rng) -> List<Point> {
+  (width, scale) = (100.0 + 900.0 * rng.float(), F64.from_decimal(1, rng.between(-7, 7)))
+  datums = triangle(2000.0, width)
+    + List.filled_by(rng.below(4), _ => vec3(1000.0, 0.0, 0.0) + random_vector(edit rng, width))
+  all = datums + List.filled_by(rng.below(9), _ => random_vector(edit rng, 2000.0))
+  (on_chart, in_shop) = (random_pose(edit rng), random_pose(edit rng))
+  var points = List.filled_by(all.size, i => {
+    is_datum = i < datums.size
+    gap = random_vector(edit rng, if is_datum { 1.0 } else { 40.0 })
+    Point {
+      name: "p{i}",
+      measured: in_shop.transform_point(all[i] + gap),
+      reference: on_chart.transform_point(all[i]),
+      weight: if is_datum { scale * random_weight(edit rng) } else { none },
+    }
+  })
+
+  rng.shuffle(edit points)
+  points
+}
+
+test "the report names just the points that errors in the datums would move over 3.0 times as far" (
+  seed: u64,
+) with scenarios {
+  var rng = random.new(seed)
+  points = frame_of_any_width(edit rng)
+  var intended = "name,x,y,z\nskipped,9e4,9e4,9e4\n", measured = "name,x,y,z,weight\n"
+  for Point { name, reference: at, .. } in points.reversed() {
+    intended.add("{name},{at.x},{at.y},{at.z}\n")
+  }
+
+  var listed = List<Text>()
+  for i, times in nudged_magnifications(points) {
+    Point { name, measured: at, weight, .. } = points[i]
+    measured.add("{name},{at.x},{at.y},{at.z},{weight else 0.0}\n")
+    if times >= 3.05 { listed.push("{name} ({times.to_fixed(1)} times)") }
+  }
+
+  with_tool(() => {
+    write_file("ref.csv", intended)
+    printed = gauge(measured)
+    expect printed.exit_code == 0
+    expect printed.stdout.count("magnify") == min(listed.size, 1)
+    expect listed.is_empty() or printed.stdout.ends_with("""
+      Warning: the datums magnify measuring errors at {listed.join(", ")}.
+      Before trusting those gaps, add a sound datum near them, or well to one side of the others.
+
+      """)
+  })
 }
 
 test "a refusal explains itself, exits with 1 and prints no numbers" with scenarios {
