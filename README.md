@@ -35,6 +35,26 @@ first, and also has `weight`:
 A weight above 0 makes the point a datum, and a larger one means more confidence. Leave it blank, or
 write 0, for a point that may be damaged. Every measured name has to be in the reference.
 
+## Weak datums
+
+Datums that are close together, or all along one side, hold the frame loosely. A small error in one
+then swings the points that are far from them, and a sound point can look bent. If so, the report
+ends with:
+
+    Warning: the datums magnify measuring errors at tower_L (9.4 times), tower_R (17.3 times).
+    Before trusting those gaps, add a sound datum near them, or well to one side of the others.
+
+The figure is the point's magnification. At 17.3 times, datums that are typically measured 0.5 mm
+from where they really are will typically move tower_R by about 8.7 mm in the report, with nothing
+bent. Every measured point, datum or not, is listed if its figure is over 3.0. The gaps are printed
+as usual, and the exit code is still 0.
+
+To be exact, suppose that each coordinate of each datum has a very small, independent error of the
+same typical size, whatever its weight. The magnification is the root mean square of the distance
+that those errors move the point through the fit, divided by the root mean square of the length of
+one datum's error. It's 0.5 at the center of four equal datums. It depends only on the reference and
+the weights, so it doesn't say whether the point is bent, and it leaves out the point's own error.
+
 ## Refusals
 
 It explains the problem on standard error, prints no gaps, and exits with 1 if:

@@ -5,9 +5,11 @@ import ./mirror
 import ./movement { Movement, Vector }
 import ./point_file { Kind }
 import ./survey { Point }
+import ./wobble
 
 // `gap` runs from where the point should be to where it is, along the reference's axes.
-pub data Residual { point: Point, gap: Vector }
+// `magnification` is how many times the fit magnifies errors in the datums there.
+pub data Residual { point: Point, gap: Vector, magnification: F64 }
 
 pub data Alignment { movement: Movement, residuals: List<Residual>, may_be_mirrored: Bool }
 
@@ -107,8 +109,13 @@ pub fn align(points: [Point]) -> Alignment {
   if not found.is_unique { fail Refusal.no_single_fit }
 
   movement = found.movement
-  residuals =
-    points.map(point => Residual { point, gap: movement.apply(point.measured) - point.reference })
+  fit_wobble = wobble.of_datums(datums)
+  residuals = points.map(point => Residual {
+    point,
+    gap: movement.apply(point.measured) - point.reference,
+    magnification: fit_wobble.magnification_at(point.reference),
+  })
+
   Alignment { movement, residuals, may_be_mirrored }
 }
 

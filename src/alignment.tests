@@ -62,7 +62,7 @@ test "the order of the datums only changes the rounding" (seed: u64) {
   var rng = random.new(seed), points = noisy_datums(edit rng)
   first = align(points).movement
   rng.shuffle(edit points)
-  for Residual { point, gap } in align(points).residuals {
+  for Residual { point, gap, .. } in align(points).residuals {
     expect (first.apply(point.measured) - point.reference - gap).length() <= 1e-8
   }
 }

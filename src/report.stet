@@ -7,6 +7,9 @@ import ./line { Shape }
 // In millimeters. It's the customary tolerance for a body's dimensions.
 const datum_tolerance = 3.0
 
+// A gap is in doubt if the fit magnifies errors in the datums more than this many times there.
+const max_magnification = 3.0
+
 pub fn text(alignment: Alignment, unmeasured: [Text]) -> Text {
   var rows: List<List<Text>> = [["Point", "Datum weight", "dx", "dy", "dz", "Overall"]]
   for residual in alignment.residuals { rows.push(cells(residual)) }
@@ -20,7 +23,7 @@ pub fn text(alignment: Alignment, unmeasured: [Text]) -> Text {
 }
 
 fn cells(residual: Residual) -> List<Text> {
-  Residual { point, gap } = residual
+  Residual { point, gap, .. } = residual
   weight = point.weight.map(number => number.without_exponent()) else "-"
   [point.name, weight, signed(gap.x), signed(gap.y), signed(gap.z), fixed(overall(residual))]
 }
@@ -54,11 +57,22 @@ fn warnings(alignment: Alignment) -> List<Text> {
     lines.push(mirror_advice)
   }
 
+  magnified = alignment.residuals.filter(residual => times(residual) > max_magnification)
+  if not magnified.is_empty() {
+    places =
+      magnified.map(residual => "{residual.point.name} ({times(residual).to_fixed(1)} times)")
+    lines.push("Warning: the datums magnify measuring errors at {places.join(", ")}.")
+    lines.push(
+      "Before trusting those gaps, add a sound datum near them, or well to one side of the others."
+    )
+  }
+
   lines
 }
 
-// It's rounded as it's shown, so that digits nobody can see don't break a tie or cause a warning.
+// These are rounded as they're shown, so that hidden digits don't break a tie or cause a warning.
 fn overall(residual: Residual) -> F64 { residual.gap.length().round_to(2) }
+fn times(residual: Residual) -> F64 { residual.magnification.round_to(1) }
 
 fn largest(residuals: [Residual]) -> Residual {
   residuals.max_by(residual => overall(residual)) else panic("an alignment has datums")

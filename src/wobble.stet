@@ -1,0 +1,78 @@
+// Says how much the fit magnifies small errors in the datums, at any point of the frame.
+//
+// One small error makes the fit shift and turn about the datums' center, which moves a point at
+// `offset` from there by shift + turn × offset. The errors are independent, so the squares of those
+// moves add up. Their sum is a quadratic in `offset`, and one pass over the datums finds its terms.
+import vectors { vec3 }
+import ./cloud { Cloud }
+import ./eigen
+import ./fit { Datum }
+import ./movement { Vector }
+
+// Each sum is over an error of 1 in each coordinate of each datum.
+pub type Wobble {
+  center: Vector,
+  shift_squared: F64 = 0.0,
+  shift_cross_turn: Vector = Vector.zero(),
+  turn_products: [Vector; 3] = [Vector.zero(); 3],  // Row i sums the turn times its component i.
+}
+
+const unit_errors: [Vector; 3] = [vec3(1.0, 0.0, 0.0), vec3(0.0, 1.0, 0.0), vec3(0.0, 0.0, 1.0)]
+
+// The datums have to fix the rotation. Only their reference positions and weights are used.
+pub fn of_datums(datums: [Datum]) -> Wobble {
+  cloud = fit.reference_cloud(datums)
+  axes = principal_axes(cloud)
+  total_weight = cloud.members.sum(member => member.weight)
+
+  // Each turn is found before it's squared. Summing squared weights first would lose a light datum
+  // that's all that holds the frame about the line through two heavy ones.
+  var sums = Wobble { center: cloud.center }
+  for member in cloud.members {
+    for error in unit_errors {
+      pull = error * member.weight
+      shift = pull / total_weight
+      turn = turn_under(member.position.cross(pull), axes)
+      sums.shift_squared += shift.length_squared()
+      sums.shift_cross_turn += shift.cross(turn)
+      for i in 0..3 { sums.turn_products[i] += turn * turn.component(i) }
+    }
+  }
+
+  sums
+}
+
+// Returns the root mean square of the distance that the errors move a point, over that of the
+// length of one datum's error.
+pub fn Wobble.magnification_at(self, reference: Vector) -> F64 {
+  offset = reference - @center
+  [x, y, z] = @turn_products
+
+  // The square of turn × offset is |turn|² |offset|² - (turn · offset)².
+  turned_squared = (x.x + y.y + z.z) * offset.length_squared()
+    - offset.dot(vec3(x.dot(offset), y.dot(offset), z.dot(offset)))
+  moved_squared = @shift_squared + 2.0 * @shift_cross_turn.dot(offset) + turned_squared
+  (moved_squared / 3.0).sqrt()  // A datum's error has three coordinates.
+}
+
+// A torque about one of these turns the fit about that axis alone, by torque / stiffness.
+data Axis { direction: Vector, stiffness: F64 }
+
+fn principal_axes(cloud: Cloud) -> List<Axis> {
+  eigen.of_symmetric(cloud.covariance(cloud)).map(pair => {
+    [x, y, z] = pair.vector
+    direction = vec3(x, y, z)
+    stiffness =
+      cloud.members.sum(member => member.weight * member.position.cross(direction).length_squared())
+    Axis { direction, stiffness }
+  })
+}
+
+fn turn_under(torque: Vector, axes: [Axis]) -> Vector {
+  var turn = Vector.zero()
+  for axis in axes {
+    turn += axis.direction * (torque.dot(axis.direction) / axis.stiffness)
+  }
+
+  turn
+}
