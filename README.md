@@ -104,10 +104,14 @@ has the exact tolerances.
   fits exchanged, one such point rules out a refusal as a mirror image, and two rule out the warning
   too.
 - When datums are refused as a mirror image, the two gaps kept as the reason do favor the mirror.
+- Each point's magnification is taken at its reference position, from all of the datums. The points
+  that are picked for its warning are just those where it rounds to over 3.0, in the order of the
+  rows. Working out the figure, and printing the warning from those points, is only tested.
 - Apart from the help, nothing goes to standard output unless the frame was accepted, and a run that
   succeeds prints just that frame's report. The two files are never mixed up. Once the command line
-  is accepted, a refusal or a failure never exits with 0. How the report spells the gaps, and the
-  reason for a refusal, is only tested.
+  is accepted, a refusal or a failure never exits with 0. An accepted frame exits with 0 if its
+  report could be written, whatever its warnings. How the report spells the gaps, and the reason for
+  a refusal, is only tested.
 
 The proofs are about runs that finish. None says that the program can't crash.
 
@@ -118,6 +122,8 @@ rotation is built from has unit length.
 
 - That the fit is the best one. It's compared with known movements and with an independent search,
   and so are the reported gaps, with weights from 1e-9 to 1e9.
+- That the magnification is right. It's compared with how far small errors move the real fit, and
+  with answers worked out by hand for extreme weights.
 - That the order of the datums changes only the rounding.
 - That datums scattered about a line are refused at any size, and that good datums are accepted,
   flat or not.

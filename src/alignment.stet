@@ -39,6 +39,16 @@ pub fn align(points: [Point]) -> Alignment {
     }
   }
 
+  // Each magnification is taken at the point's reference position, and from all of the datums.
+  claim if succeeds {
+    every i in 0..points.size {
+      identical(
+        result.residuals[i].magnification,
+        wobble.of_datums(datums_of(points)).magnification_at(points[i].reference),
+      )
+    }
+  }
+
   // The count of datums, and whether their fit is unique, each decide one refusal.
   claim if fails :too_few_datums(_) { points.count(point => point.weight is not none) < 3 }
   claim if succeeds { fit.best(datums_of(points)).is_unique }

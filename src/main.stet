@@ -59,6 +59,10 @@ fn run(options: Options) {
     }
   }
 
+  // Once a frame is accepted, no warning can fail the run. Only a report that's lost can.
+  claim after alignment.align(_) returned _ { io.with_stdout called }
+  claim if io.with_stdout returned _ { succeeds }
+
   // Each file plays the part that the command line gave it.
   claim before load(file, kind) {
     identical(file, if kind is :measured { options.measured } else { options.reference })
@@ -88,6 +92,7 @@ fn run(options: Options) {
 fn main() -> u8 {
   // A run that didn't print its whole report never looks like a success to a script.
   claim if result == 0 and run called { run returned _ }
+  claim if run returned _ { result == 0 }
 
   options = cli.read<Options>("frame-gauge") catch e { return cli.report(e) }
   run(options) catch failure {

@@ -57,7 +57,7 @@ fn warnings(alignment: Alignment) -> List<Text> {
     lines.push(mirror_advice)
   }
 
-  magnified = alignment.residuals.filter(residual => times(residual) > max_magnification)
+  magnified = in_doubt(alignment.residuals)
   if not magnified.is_empty() {
     places =
       magnified.map(residual => "{residual.point.name} ({times(residual).to_fixed(1)} times)")
@@ -70,9 +70,22 @@ fn warnings(alignment: Alignment) -> List<Text> {
   lines
 }
 
+fn in_doubt(residuals: [Residual]) -> List<Residual> {
+  claim identical(result, residuals.filter(residual => residual.magnification.round_to(1) > 3.0))
+
+  residuals.filter(residual => times(residual) > max_magnification)
+}
+
 // These are rounded as they're shown, so that hidden digits don't break a tie or cause a warning.
 fn overall(residual: Residual) -> F64 { residual.gap.length().round_to(2) }
-fn times(residual: Residual) -> F64 { residual.magnification.round_to(1) }
+
+fn times(residual: Residual) -> F64 {
+  // The rounding puts the limit at 3.05.
+  claim if residual.magnification >= 3.051 { result > 3.0 }
+  claim if residual.magnification <= 3.049 { result <= 3.0 }
+
+  residual.magnification.round_to(1)
+}
 
 fn largest(residuals: [Residual]) -> Residual {
   residuals.max_by(residual => overall(residual)) else panic("an alignment has datums")
