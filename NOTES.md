@@ -61,6 +61,8 @@
   100 mm, while each point that favors the other fit has at most 100 mm, and under a tenth as much.
   One decisive point that disagrees with the rules above turns their refusal or their silence into
   a warning. Two settle it, either way. Datums that share a plane take no part in this.
+- A refusal that other points cause says how many points favor the mirror, decisive or not. Datums
+  that share a plane aren't counted.
 - If many mirrored fits are equally good, none of them counts as evidence.
 - If two datums outweigh the rest by roughly 1e6 in a slim layout, or 1e10 in a wide one, rounding
   could decide the rotation about their line, and they're refused as having many equal fits.

@@ -104,6 +104,8 @@ has the exact tolerances.
   fits exchanged, one such point rules out a refusal as a mirror image, and two rule out the warning
   too.
 - When datums are refused as a mirror image, the two gaps kept as the reason do favor the mirror.
+  When other points cause the refusal, the count kept as the reason is of every point that favors
+  the mirror, apart from datums that share a plane.
 - Each point's magnification is taken at its reference position, from all of the datums. The points
   that are picked for its warning are just those where it rounds to over 3.0, in the order of the
   rows. Working out the figure, and printing the warning from those points, is only tested.

@@ -79,6 +79,11 @@ pub fn align(points: [Point]) -> Alignment {
     mirror.explains_a_gap(points, result.movement, mirror.mirrored_fit(datums_of(points)))
   }
 
+  // A refusal that other points cause counts all that favor the mirror, decisive or not.
+  claim if fails :mirrored_points(count) {
+    count == mirror.favoring_count(points, datums_of(points), fit.best(datums_of(points)).movement)
+  }
+
   // A plain mirror image gets no numbers.
   claim if succeeds {
     mirrored = mirror.mirrored_fit(datums_of(points))

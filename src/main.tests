@@ -498,6 +498,41 @@ test "with flat datums, one mirrored point gets a warning and two get a refusal"
   })
 }
 
+test "a refusal counts every point that favors the mirror, decisive or not" with scenarios {
+  // Datum e is against the mirror, and the towers overrule it. The subframe is too low to do so.
+  intended = """
+    name,x,y,z
+    a,0,0,0
+    b,1800,0,0
+    c,0,1000,0
+    d,1800,1000,0
+    e,900,500,5
+    tower_L,-600,0,620
+    tower_R,-600,1000,620
+    sub,-400,500,30
+    """
+  backward = """
+    name,x,y,z,weight
+    a,0,0,0,1
+    b,1800,0,0,1
+    c,0,1000,0,1
+    d,1800,1000,0,1
+    e,900,500,5,1
+    tower_L,-600,0,-620,
+    tower_R,-600,1000,-620,
+    sub,-400,500,-30,
+    """
+  with_tool(() => {
+    write_file("ref.csv", intended)
+    expect gauge(backward) == failure(1, """
+      the measurements are a mirror image of the reference, which no turn or shift can undo.
+      The datums alone can't show that, but 3 points lie where their mirror images would.
+      Check whether an axis was recorded backward, two axes were swapped, or left and right were.
+      If the damage is real, add a sound datum well above or below the plane of the others.
+      """)
+  })
+}
+
 test "a mistake in the command or a file exits with 2" with scenarios {
   with_tool(() => {
     expect run_command("bent.csv").exit_code == 2

@@ -55,6 +55,9 @@ pub fn verdict(points: [Point], datums: [Datum], rigid: Movement) -> Verdict {
   claim shown_forward(points, rigid, mirrored_fit(datums)) == 0
     or result is :not_mirrored
     or (shown_forward(points, rigid, mirrored_fit(datums)) == 1 and result is :doubtful)
+  claim if result is :shown_by_other_points(count) {
+    count == favoring_count(points, datums, rigid)
+  }
 
   mirrored = mirrored_fit(datums)
   if not mirrored.is_unique { return :not_mirrored }  // An arbitrary fit is no evidence.
@@ -82,6 +85,14 @@ pub fn verdict(points: [Point], datums: [Datum], rigid: Movement) -> Verdict {
     point => point.weight is none and mirrored_gap_after(mirrored.movement, point) > 200.0
   )
 
+  prove if share_a_plane(datums) {
+    in_favor_count(gaps.filter(gap => not gap.is_datum())) == favoring_count(points, datums, rigid)
+  }
+
+  prove if not share_a_plane(datums) {
+    in_favor_count(gaps) == favoring_count(points, datums, rigid)
+  }
+
   if share_a_plane(datums) { flat_verdict(gaps) } else { overrule(judge(gaps), gaps) }
 }
 
@@ -100,6 +111,7 @@ fn flat_verdict(gaps: [Gaps]) -> Verdict {
   }
 
   claim follows_close_fit(gaps, result)
+  claim counts_all_in_favor(gaps.filter(gap => not gap.is_datum()), result)
 
   others = gaps.filter(gap => not gap.is_datum())
   prove others.count(gap => gap.rigid > 100.0)
@@ -153,6 +165,8 @@ fn judge(gaps: [Gaps]) -> Verdict {
     is_refusal(result)
   }
 
+  claim counts_all_in_favor(gaps, result)
+
   rigid = datum_misfit(gaps, gap => gap.rigid)
   mirrored = datum_misfit(gaps, gap => gap.mirrored)
   spec datums_match =
@@ -201,6 +215,8 @@ fn judge_flat(gaps: [Gaps]) -> Verdict {
     is_refusal(result)
   }
 
+  claim counts_all_in_favor(gaps.filter(gap => not gap.is_datum()), result)
+
   others = gaps.filter(gap => not gap.is_datum())
   prove others.count(gap => gap.rigid > 100.0)
     == gaps.count(gap => gap.weight is none and gap.rigid > 100.0)
@@ -221,6 +237,8 @@ fn judge_by_points(gaps: [Gaps]) -> Verdict {
   claim if gaps.all(gap => gap.mirrored <= 5.0) and gaps.count(gap => gap.rigid > 100.0) >= 2 {
     is_refusal(result)
   }
+
+  claim counts_all_in_favor(gaps, result)
 
   against = gaps.count(gap => gap.favors_rigid())
   in_favor = gaps.filter(gap => gap.favors_mirror())
@@ -255,6 +273,7 @@ fn overrule(judged: Verdict, gaps: [Gaps]) -> Verdict {
   }
 
   claim follows_close_fit(gaps, result)
+  claim if counts_all_in_favor(gaps, judged) { counts_all_in_favor(gaps, result) }
 
   exchanged = gaps.map(gap => gap.exchanged())
   (for_mirror, for_rigid) = (decisive_for_mirror(gaps), decisive_for_mirror(exchanged))
@@ -367,6 +386,15 @@ spec fn follows_close_fit(gaps: [Gaps], found: Verdict) -> Bool {
     and (heeds_rigid or not gaps.all(gap => gap.rigid <= 20.0))
 }
 
+spec fn counts_all_in_favor(gaps: [Gaps], found: Verdict) -> Bool {
+  :shown_by_other_points(count) = found else return true
+  count == in_favor_count(gaps)
+}
+
+spec fn in_favor_count(gaps: [Gaps]) -> Int {
+  gaps.count(gap => gap.rigid > 5.0 and gap.mirrored * 3.0 < gap.rigid)
+}
+
 spec fn gap_after(movement: Movement, point: Point) -> F64 {
   (movement.apply(point.measured) - point.reference).length()
 }
@@ -394,6 +422,21 @@ pub spec fn explains_a_gap(points: [Point], rigid: Movement, mirrored: Fit) -> B
     gap = gap_after(rigid, point)
     gap > 5.0 and mirrored_gap_after(mirrored.movement, point) * 3.0 < gap
   }
+}
+
+// Counts the points that favor the mirror. Datums that share a plane aren't among them.
+pub spec fn favoring_count(points: [Point], datums: [Datum], rigid: Movement) -> Int {
+  mirrored = mirrored_fit(datums).movement
+  if share_a_plane(datums) {
+    points.count(point => point.weight is none and is_explained(point, rigid, mirrored))
+  } else {
+    points.count(point => is_explained(point, rigid, mirrored))
+  }
+}
+
+spec fn is_explained(point: Point, rigid: Movement, mirrored: Movement) -> Bool {
+  gap = gap_after(rigid, point)
+  gap > 5.0 and mirrored_gap_after(mirrored, point) * 3.0 < gap
 }
 
 pub spec fn explains_frame(points: [Point], rigid: Movement, mirrored: Fit) -> Bool {
