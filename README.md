@@ -66,9 +66,14 @@ It explains the problem on standard error, prints no gaps, and exits with 1 if:
   that a datum is far off.
 
 Datums that share a plane, to within 2.5 mm, are accepted. They can't show a mirror image by
-themselves, so measure some points well off that plane too. A mistake in the command or a file exits
-with 2, and a report that couldn't be written with 101, or with 141 if its pipe was closed. NOTES.md
-has the exact tolerances.
+themselves, so measure some points well off that plane too.
+
+A badly bent datum can hide a mirror image, or get a properly recorded frame refused as one. The
+files alone can't always settle which it is. If you doubt a datum, take its weight off and run the
+command again.
+
+A mistake in the command or a file exits with 2, and a report that couldn't be written with 101, or
+with 141 if its pipe was closed. NOTES.md has the exact tolerances.
 
 ## How sure it is
 
