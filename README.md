@@ -137,4 +137,4 @@ rotation is built from has unit length.
 - Mirror images that are less plain than those above. Each tolerance in NOTES.md for them is tried
   from both sides.
 - That a sound datum well off the plane of the others shows damage to be real, and not mirrored.
-- Reading the files, the report's text and warnings, the example above, and a scan of 200,000 points.
+- Reading the files, the report's text and warnings, the example above, and scans of 200,000 points.
