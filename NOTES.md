@@ -15,6 +15,11 @@ None.
 7. If my datums magnify measuring errors more than 3.0 times at a point that I measured, the report
    names that point, and it names no other in that warning.
 8. That warning never changes a gap, a refusal or the exit code.
+9. With `--agree`, the datums that are kept agree within my number, and no larger group does. So if
+   they all agree, none is set aside.
+10. Apart from its new lines, a report with `--agree` is exactly what I'd get by blanking the weights
+    of the datums that it names as set aside. So rules 2, 3 and 7 are then about the kept datums.
+11. `--agree` never gives me numbers for files that are refused without it.
 
 ## Other rules
 
@@ -58,3 +63,13 @@ None.
 - A magnification is rounded to one decimal before it's compared with 3.0. Its warning comes after
   any others, and lists the points in the order of the rows.
 - The table is as wide as its longest name needs, however long that is.
+- The number after `--agree` has to be from 0.01 to 100 before it's rounded to two decimals. A half
+  rounds up, so 1.005 means 1.01.
+- With `--agree`, a mistake in a file is reported first, then having over 20 datums, and then any
+  refusal that the files would get without it, in the same words.
+- A group whose fit isn't unique never agrees, even if by itself it would be refused as a mirror
+  image first. Otherwise mirror images play no part in the choice. If the kept datums are refused as
+  one, no other group is tried.
+- The line that counts the datums that agree comes after "Largest gap" and any "Not measured". The
+  warning that it's unclear which are bent comes next, before any other. Both list names in the
+  order of the rows.
