@@ -11,6 +11,9 @@ import ./wobble
 // `magnification` is how many times the fit magnifies errors in the datums there.
 pub data Residual { point: Point, gap: Vector, magnification: F64 }
 
+// A gap's length is rounded as it's printed, so that hidden digits decide nothing.
+pub fn overall(gap: Vector) -> F64 { gap.length().round_to(2) }
+
 pub data Alignment { movement: Movement, residuals: List<Residual>, may_be_mirrored: Bool }
 
 pub type Refusal =
@@ -156,7 +159,7 @@ fn as_datum(point: Point) -> Datum? {
 }
 
 // The datums have to stand clear of every line in both files, both with and without their weights.
-fn line_refusal(datums: [Datum]) -> Refusal? {
+pub fn line_refusal(datums: [Datum]) -> Refusal? {
   claim (result is none) == are_clear_of_lines(datums)
   claim result is none | some(:near_line(_, _)) | some(:weighted_onto_line(_, _))
 

@@ -77,7 +77,7 @@ fn in_doubt(residuals: [Residual]) -> List<Residual> {
 }
 
 // These are rounded as they're shown, so that hidden digits don't break a tie or cause a warning.
-fn overall(residual: Residual) -> F64 { residual.gap.length().round_to(2) }
+fn overall(residual: Residual) -> F64 { alignment.overall(residual.gap) }
 
 fn times(residual: Residual) -> F64 {
   // The rounding puts the limit at 3.05.
