@@ -137,7 +137,7 @@ pub fn align(points: [Point]) -> Alignment {
   Alignment { movement, residuals, may_be_mirrored }
 }
 
-fn datums_of(points: [Point]) -> List<Datum> {
+pub fn datums_of(points: [Point]) -> List<Datum> {
   // The fit gets every point that has a weight, and no other, with just the numbers that were read.
   claim result.size == weighted(points).size
   claim every i, point in weighted(points) { is_datum_of(result[i], point) }
