@@ -1,13 +1,15 @@
-// frame-gauge MEASURED REFERENCE
+// frame-gauge [--agree MM] MEASURED REFERENCE
 //
 // Only this file uses files and streams. The other modules take values and return values.
 import cli
 import io
 import printf
-import ./alignment
+import ./agreement { Agreement }
+import ./alignment { Refusal }
+import ./groups { max_datums }
 import ./point_file { Entries, Kind }
 import ./report
-import ./survey
+import ./survey { Point }
 
 // A refused frame gets no numbers: apart from the help, nothing is printed until it's accepted.
 claim before io.with_stdout(_) { alignment.align returned _ }
@@ -20,13 +22,32 @@ claim never uses Stdout except [io.with_stdout, cli.read, cli.report]
 // named weight, where a number above 0 makes the point a datum. Only datums influence the fit. It
 // needs at least three that aren't near one line.
 //
+// With --agree, it finds the bent datums. It keeps the largest group whose own fit leaves each
+// member within MM, and sets the rest aside, as if their weights were blank. The group needs more
+// than half of the datums, and at least three. There may be up to 20 datums.
+//
+// The measurements can't always show which datums are sound. Bent datums that moved together can
+// outnumber the sound ones, and three datums can hardly check one another, so six or more are best.
+//
 // Exits with 1 if the datums are refused, and with 2 for a mistake in the command or a file.
 data Options {
   measured: cli.File,   // the points as measured in the shop
   reference: cli.File,  // where the points should be
+  agree: Millimeters?,  // how closely the datums must agree, from 0.01 to 100 mm
 }
 
-Options is cli.Cli { measured as "MEASURED", reference as "REFERENCE" }
+Options is cli.Cli {
+  measured as "MEASURED", reference as "REFERENCE", agree as "--agree MM"
+}
+
+type Millimeters = F64 where 0.01 <= it <= 100.0, "has to be from 0.01 to 100"
+type Hundredths = Decimal(2)
+
+// This goes by the digits that were typed, where round_to would take 1.005 down to 1.
+fn tolerance_of(typed: Millimeters) -> F64 {
+  rounded = Hundredths.from_float(typed, :half_up) else panic("it's at most 100")
+  F64(rounded.units) / 100.0
+}
 
 table Cause   | exit_code: u8 {
   refused     | 1
@@ -41,6 +62,10 @@ fn bad_input(message: Str) -> Failure {
   Failure { cause: :bad_input, message: printf.replace_control_chars(message) }
 }
 
+fn refused(refusal: Refusal) -> Failure {
+  Failure { cause: :refused, message: report.explain(refusal) }
+}
+
 fn load(file: cli.File, kind: Kind) -> Entries {
   text = io.read_text(file.path()) catch e { fail bad_input(e.unquoted()) }
   point_file.parse(text, kind) catch e {
@@ -48,9 +73,20 @@ fn load(file: cli.File, kind: Kind) -> Entries {
   }
 }
 
+fn align_by_agreement(points: [Point], tolerance: F64) -> Agreement {
+  agreement.align(points, tolerance) catch problem {
+    fail match problem {
+      :too_many_datums(count) =>
+        bad_input("--agree allows at most {max_datums} datums, but the measured file has {count}")
+      :refused(refusal) => refused(refusal)
+      :too_few_agree => Failure { cause: :refused, message: report.explain_disagreement(tolerance) }
+    }
+  }
+}
+
 fn run(options: Options) {
   // It prints just the report of the points that it paired.
-  claim if succeeds {
+  claim if succeeds and options.agree is none {
     any survey.pair(_, _) returned paired {
       any alignment.align(points) returned aligned {
         identical(points, paired.points)
@@ -59,8 +95,19 @@ fn run(options: Options) {
     }
   }
 
+  claim if succeeds and options.agree is some(typed) {
+    any survey.pair(_, _) returned paired {
+      any agreement.align(points, tolerance) returned agreed {
+        identical(points, paired.points)
+          and identical(tolerance, tolerance_of(typed))
+          and io.printed() == report.text(agreed.alignment, paired.unmeasured, agreed.choice).bytes
+      }
+    }
+  }
+
   // Once a frame is accepted, no warning can fail the run. Only a report that's lost can.
-  claim after alignment.align(_) returned _ { io.with_stdout called }
+  claim after alignment.align(_) returned _ { options.agree is not none or io.with_stdout called }
+  claim after agreement.align(_, _) returned _ { io.with_stdout called }
   claim if io.with_stdout returned _ { succeeds }
 
   // Each file plays the part that the command line gave it.
@@ -80,11 +127,15 @@ fn run(options: Options) {
     )
   }
 
-  aligned = alignment.align(paired.points) catch refusal {
-    fail Failure { cause: :refused, message: report.explain(refusal) }
+  text = if options.agree is some(typed) {
+    agreed = align_by_agreement(paired.points, tolerance_of(typed))
+    report.text(agreed.alignment, paired.unmeasured, agreed.choice)
+  } else {
+    aligned = alignment.align(paired.points) catch refusal { fail refused(refusal) }
+    report.text(aligned, paired.unmeasured)
   }
 
-  io.with_stdout(add => add(report.text(aligned, paired.unmeasured))) catch e {
+  io.with_stdout(add => add(text)) catch e {
     fail Failure { cause: :lost_output, message: "the report is incomplete: {e.unquoted()}" }
   }
 }

@@ -592,3 +592,324 @@ test "a reader that goes away ends the tool with 141" with scenarios {
     expect process.wait_for_exit(1m) == 141
   })
 }
+
+// The tests from here on are of --agree.
+
+fn gauge_agreeing(number: Str, measured: Str) -> CommandResult {
+  write_file("shop.csv", measured)
+  run_command("--agree {number} shop.csv ref.csv")
+}
+
+fn expect_agreed(number: Str, measured: Str, intended: Str, expected: Str) {
+  with_tool(() => {
+    write_file("ref.csv", intended)
+    expect gauge_agreeing(number, measured) == CommandResult { stdout: expected }
+  })
+}
+
+fn expect_disagreement(measured: Str, intended: Str) {
+  with_tool(() => {
+    write_file("ref.csv", intended)
+    expect gauge_agreeing("1.5", measured) == failure(1, """
+      too few datums agree within 1.50 mm.
+      More than half of them have to, and at least three that can fix the rotation.
+      Add sound datums, or allow more with a larger number after --agree.
+      """)
+  })
+}
+
+test "a bent datum is set aside, and no longer skews the other gaps" with scenarios {
+  intended = """
+    name,x,y,z
+    floorF_L,0,-450,0
+    floorF_R,0,450,0
+    floorM_L,900,-520,-10
+    floorM_R,900,520,-10
+    floorR_L,1800,-500,15
+    floorR_R,1800,500,15
+    tower_L,-600,-550,620
+    tower_R,-600,550,620
+    rail_L,-1250,-420,180
+    rail_R,-1250,420,180
+    shock_L,2300,-560,500
+    """
+  measured = """
+    name,x,y,z,weight
+    floorF_L,1522.9,351.0,410.0,1
+    floorF_R,1481.4,1246.3,419.0,1
+    floorM_L,2424.6,325.2,400.1,1
+    floorM_R,2372.9,1364.5,399.7,1
+    floorR_L,3322.7,390.6,424.5,1
+    floorR_R,3272.9,1389.4,425.7,1
+    tower_L,928.3,220.7,1030.4,
+    tower_R,873.3,1319.6,1029.9,
+    rail_L,272.6,318.4,590.2,
+    rail_R,248.9,1151.6,595.1,
+    """
+  expect_agreed("1.5", measured, intended, """
+    Point     Datum weight      dx     dy     dz  Overall
+    floorF_L             1   +0.42  +0.24  +0.12     0.50
+    floorF_R             -   +3.61  -3.51  +8.84    10.17
+    floorM_L             1   -0.29  -0.49  +0.24     0.62
+    floorM_R             1   -0.11  +0.09  -0.49     0.51
+    floorR_L             1   -0.04  +0.06  -0.38     0.38
+    floorR_R             1   +0.02  +0.10  +0.51     0.52
+    tower_L              -   +0.07  -0.06  +0.56     0.57
+    tower_R              -   -0.07  +0.21  -0.29     0.36
+    rail_L               -   +0.05  +0.07  +0.33     0.34
+    rail_R               -  +17.92  -6.59  +4.96    19.73
+
+    Gaps are in mm: measured minus reference, along the reference's axes.
+    Fit: turned 2.86 degrees, then shifted (-1538.09, -724.53, -409.77) mm.
+    Largest gap: 19.73 mm, at rail_R.
+    Not measured: shock_L.
+    Datums: 5 of 6 agree within 1.50 mm. Set aside: floorF_R.
+
+    """)
+}
+
+test "a datum agrees if its printed gap is at most the number" with scenarios {
+  intended = """
+    name,x,y,z
+    floorF_L,0,-450,0
+    floorF_R,0,450,0
+    floorR_L,1800,-500,15
+    floorR_R,1800,500,15
+    tower_L,-600,-550,620
+    """
+  measured = """
+    name,x,y,z,weight
+    floorF_L,1523.2,350.4,410.1,1
+    floorF_R,1477.5,1249.7,409.6,1
+    floorR_L,3325.1,390.5,424.7,1
+    floorR_R,3272.5,1389.2,424.9,1
+    tower_L,928.0,220.8,1029.8,
+    """
+  expect_agreed("1.57", measured, intended, """
+    Point     Datum weight     dx     dy     dz  Overall
+    floorF_L             1  -0.13  +0.14  +0.19     0.27
+    floorF_R             1  -0.56  +0.60  -0.20     0.84
+    floorR_L             1  +1.50  -0.42  -0.16     1.57
+    floorR_R             1  -0.81  -0.33  +0.17     0.89
+    tower_L              -  -1.12  +0.56  -0.14     1.26
+
+    Gaps are in mm: measured minus reference, along the reference's axes.
+    Fit: turned 2.88 degrees, then shifted (-1539.01, -723.17, -409.99) mm.
+    Largest gap: 1.57 mm, at floorR_L.
+    Datums: 4 of 4 agree within 1.57 mm.
+
+    """)
+  expect_agreed("1.56", measured, intended, """
+    Point     Datum weight     dx     dy     dz  Overall
+    floorF_L             1  +0.48  -0.10   0.00     0.49
+    floorF_R             1  -0.11  +0.36   0.00     0.37
+    floorR_L             -  +2.13  -0.33  -0.75     2.28
+    floorR_R             1  -0.37  -0.25   0.00     0.45
+    tower_L              -  -0.35  -0.07  -0.24     0.43
+
+    Gaps are in mm: measured minus reference, along the reference's axes.
+    Fit: turned 2.87 degrees, then shifted (-1538.43, -723.53, -409.96) mm.
+    Largest gap: 2.28 mm, at floorR_L.
+    Datums: 3 of 4 agree within 1.56 mm. Set aside: floorR_L.
+    Warning: it's unclear which datums are bent. Setting aside floorF_R instead would also work.
+
+    """)
+}
+
+test "in a tie the earliest rows are kept, with a warning" with scenarios {
+  intended = """
+    name,x,y,z
+    A,0,-500,0
+    B,0,500,0
+    C,2000,-500,0
+    D,2000,500,0
+    top,1000,0,600
+    """
+  measured = """
+    name,x,y,z,weight
+    D,2000,500,0,1
+    B,0,500,3,1
+    top,1000,0,600,
+    A,0,-500,0,1
+    C,2000,-500,0,1
+    """
+  expect_agreed("0.5", measured, intended, """
+    Point  Datum weight     dx     dy     dz  Overall
+    D                 1   0.00   0.00   0.00     0.00
+    B                 1   0.00   0.00   0.00     0.00
+    top               -  -0.90  +1.80   0.00     2.01
+    A                 1   0.00   0.00   0.00     0.00
+    C                 -   0.00   0.00  +3.00     3.00
+
+    Gaps are in mm: measured minus reference, along the reference's axes.
+    Fit: turned 0.19 degrees, then shifted (0.00, 0.00, -1.50) mm.
+    Largest gap: 3.00 mm, at C.
+    Datums: 3 of 4 agree within 0.50 mm. Set aside: C.
+    Warning: it's unclear which datums are bent. Setting aside A instead would also work.
+
+    """)
+}
+
+test "a majority goes by count, and the old warnings come from the kept datums" with scenarios {
+  intended = """
+    name,x,y,z
+    floorF_L,0,-450,0
+    floorF_R,0,450,0
+    floorM_L,900,-520,-10
+    floorR_L,1800,-500,15
+    floorR_R,1800,500,15
+    tower_R,-600,550,620
+    """
+  measured = """
+    name,x,y,z,weight
+    floorF_L,1522.5,350.7,409.9,1
+    floorF_R,1481.7,1227.6,412.0,10
+    floorM_L,2425.1,325.7,400.0,1
+    floorR_L,3322.8,390.7,425.0,2
+    floorR_R,3269.5,1376.1,425.0,1
+    tower_R,873.2,1319.2,1029.8,
+    """
+  expect_agreed("2", measured, intended, """
+    Point     Datum weight     dx      dy     dz  Overall
+    floorF_L             1  -0.08   +0.02  +0.01     0.08
+    floorF_R             -  +2.98  -22.14  +3.32    22.59
+    floorM_L             1  +0.14   -0.03  -0.01     0.15
+    floorR_L             2  -0.03   +0.01   0.00     0.03
+    floorR_R             -  -4.03  -13.16  +1.37    13.84
+    tower_R              -  -0.17   -1.11  +1.30     1.72
+
+    Gaps are in mm: measured minus reference, along the reference's axes.
+    Fit: turned 2.86 degrees, then shifted (-1538.21, -723.61, -410.24) mm.
+    Largest gap: 22.59 mm, at floorF_R.
+    Datums: 3 of 5 agree within 2.00 mm. Set aside: floorF_R, floorR_R.
+    Warning: the datums magnify measuring errors at floorF_R (13.4 times), floorR_R (14.9 times), tower_R (17.3 times).
+    Before trusting those gaps, add a sound datum near them, or well to one side of the others.
+
+    """)
+}
+
+test "two sides that each agree are refused, since neither is a majority" with scenarios {
+  intended = """
+    name,x,y,z
+    floorF_L,0,-450,0
+    floorF_R,0,450,0
+    floorM_L,900,-520,-10
+    floorM_R,900,520,-10
+    floorR_L,1800,-500,15
+    floorR_R,1800,500,15
+    """
+  measured = """
+    name,x,y,z,weight
+    floorF_L,1522.5,350.7,409.9,1
+    floorF_R,1478.6,1229.7,410.1,1
+    floorM_L,2425.3,325.4,400.0,1
+    floorM_R,2373.7,1344.1,399.9,1
+    floorR_L,3322.8,390.7,425.2,1
+    floorR_R,3274.4,1369.7,424.5,1
+    """
+  expect_disagreement(measured, intended)
+}
+
+test "a majority along one line is refused" with scenarios {
+  intended = """
+    name,x,y,z
+    a,0,0,0
+    b,700,0,0
+    c,1400,0,0
+    d,2100,0,0
+    side,1000,900,0
+    """
+  measured = """
+    name,x,y,z,weight
+    a,0,0,0,1
+    b,700,0,0,1
+    c,1400,0,0,1
+    d,2100,0,0,1
+    side,1000,915,0,1
+    """
+  expect_disagreement(measured, intended)
+}
+
+test "a mirror image is refused in the same words with --agree" with scenarios {
+  intended = """
+    name,x,y,z
+    floorF_L,0,-450,0
+    floorF_R,0,450,0
+    floorR_L,1800,-500,15
+    floorR_R,1800,500,15
+    tower_L,-600,-550,620
+    """
+  measured = """
+    name,x,y,z,weight
+    floorF_L,1522.2,350.2,-410.2,1
+    floorF_R,1476.8,1249.4,-409.3,1
+    floorR_L,3323.1,390.7,-425.4,1
+    floorR_R,3272.6,1389.4,-424.9,1
+    tower_L,928.0,220.7,-1029.6,1
+    """
+  with_tool(() => {
+    write_file("ref.csv", intended)
+    printed = gauge_agreeing("1.5", measured)
+    expect printed.exit_code == 1 and printed.stdout == "" and printed.stderr.contains("mirror")
+    expect printed == gauge(measured)
+  })
+}
+
+test "the number is rounded to two decimals, and a half goes up" with scenarios {
+  (typed, shown) = each(
+    ("0.01", "0.01"),
+    ("100", "100.00"),
+    ("1e1", "10.00"),
+    ("1.5649", "1.56"),
+    ("1.005", "1.01"),
+    ("99.999", "100.00"),
+  )
+  with_tool(() => {
+    expect gauge_agreeing(typed, bent).stdout
+      .ends_with("Not measured: tower left.\nDatums: 3 of 3 agree within {shown} mm.\n")
+  })
+}
+
+test "each number equals the gap that prints the same" {
+  for hundredths in 1..=10_000 {
+    number = F64.from_decimal(hundredths, -2)
+    expect tolerance_of(number) == alignment.overall(vec3(number + 0.004, 0.0, 0.0))
+  }
+}
+
+test "a missing number exits with 2" with scenarios {
+  with_tool(() => {
+    expect run_command("bent.csv ref.csv --agree")
+      == failure(2, "--agree needs a value after it: MM (see --help)")
+
+    // Here the first file is taken for the number.
+    expect run_command("--agree bent.csv ref.csv")
+      == failure(2, "too few arguments for MEASURED REFERENCE: expected 2 (see --help)")
+  })
+}
+
+test "a value that isn't a number from 0.01 to 100 exits with 2" with scenarios {
+  typed = each("0", "0.009", "100.004", "-1", "nan", "inf", "1,5", "1.5mm")
+  with_tool(() => {
+    printed = gauge_agreeing(typed, bent)
+    expect printed.exit_code == 2 and printed.stdout == "" and printed.stderr.contains("--agree")
+  })
+}
+
+test "over 20 datums exit with 2 before any refusal, but only with --agree" with scenarios {
+  along_line = List.filled_by(21, i => "p{i},{i * 100},0,0")
+  measured = "name,x,y,z,weight\n{along_line.join(",1\n")},1"
+  with_tool(() => {
+    write_file("ref.csv", "name,x,y,z\n{along_line.join("\n")}")
+    expect gauge_agreeing("1.5", measured)
+      == failure(2, "--agree allows at most 20 datums, but the measured file has 21")
+    expect gauge(measured).exit_code == 1
+  })
+}
+
+test "the help explains --agree, and its limit" with scenarios {
+  with_tool(() => {
+    help = run_command("--help").stdout
+    expect help.contains("--agree MM") and help.contains("six or more are best")
+  })
+}

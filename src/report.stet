@@ -1,6 +1,7 @@
 // The words and numbers that the technician reads.
 import printf
 import unicode
+import ./agreement { Choice }
 import ./alignment { Alignment, Refusal, Residual }
 import ./line { Shape }
 
@@ -10,12 +11,14 @@ const datum_tolerance = 3.0
 // A gap is in doubt if the fit magnifies errors in the datums more than this many times there.
 const max_magnification = 3.0
 
-pub fn text(alignment: Alignment, unmeasured: [Text]) -> Text {
+// There's a `choice` only if the datums were asked to agree.
+pub fn text(alignment: Alignment, unmeasured: [Text], choice: Choice? = none) -> Text {
   var rows: List<List<Text>> = [["Point", "Datum weight", "dx", "dy", "dz", "Overall"]]
   for residual in alignment.residuals { rows.push(cells(residual)) }
 
   var report = unicode.format_table(rows, [:left, :right, :right, :right, :right, :right]) + "\n"
-  for note in notes(alignment, unmeasured) + warnings(alignment) {
+  chosen = choice.map(made => choice_notes(made)) else []
+  for note in notes(alignment, unmeasured) + chosen + warnings(alignment) {
     report.add("{printf.replace_control_chars(note)}\n")
   }
 
@@ -38,6 +41,18 @@ fn notes(alignment: Alignment, unmeasured: [Text]) -> List<Text> {
   ]
   if not unmeasured.is_empty() { lines.push("Not measured: {unmeasured.join(", ")}.") }
   lines
+}
+
+fn choice_notes(choice: Choice) -> List<Text> {
+  Choice { tolerance, datum_count, set_aside, rival } = choice
+  kept_count = datum_count - set_aside.size
+  var summary = "Datums: {kept_count} of {datum_count} agree within {fixed(tolerance)} mm."
+  if not set_aside.is_empty() { summary.add(" Set aside: {set_aside.join(", ")}.") }
+  names = rival else return [summary]
+  [
+    summary,
+    "Warning: it's unclear which datums are bent. Setting aside {names.join(", ")} instead would also work.",
+  ]
 }
 
 fn warnings(alignment: Alignment) -> List<Text> {
@@ -134,6 +149,14 @@ pub fn explain(refusal: Refusal) -> Text {
       Check that no names are swapped, and that two datums don't have nearly all of the weight.
       """
   }
+}
+
+pub fn explain_disagreement(tolerance: F64) -> Text {
+  """
+    too few datums agree within {fixed(tolerance)} mm.
+    More than half of them have to, and at least three that can fix the rotation.
+    Add sound datums, or allow more with a larger number after --agree.
+    """
 }
 
 fn describe(shape: Shape) -> Text {
