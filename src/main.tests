@@ -2,6 +2,8 @@
 import random
 import vectors { vec3 }
 import server/scenarios { CommandResult, run_command, start_command, write_file }
+import ./choosing { crashed_datums, modeled_choices, random_tolerance }
+import ./fit
 import ./movement { Vector }
 import ./nudge { nudged_magnifications }
 import ./samples { floor, random_pose, random_vector, random_weight, towers, triangle }
@@ -911,5 +913,90 @@ test "the help explains --agree, and its limit" with scenarios {
   with_tool(() => {
     help = run_command("--help").stdout
     expect help.contains("--agree MM") and help.contains("six or more are best")
+  })
+}
+
+// Returns a crashed frame with other points among its datums. One in four has an axis backward.
+fn crashed_frame(edit rng: random.Rng) -> List<Point> {
+  var points = List<Point>()
+  for i, datum in crashed_datums(edit rng) {
+    points.push(Point {
+      name: "d{i}",
+      measured: datum.measured,
+      reference: datum.reference,
+      weight: datum.weight,
+    })
+  }
+
+  placed = fit.best(alignment.datums_of(points)
+    .map(datum => fit.Datum { ..datum, measured: datum.reference, reference: datum.measured }))
+  for i in 0..rng.below(4) {
+    intended = random_vector(edit rng, 1000.0)
+    measured = placed.movement.apply(intended + random_vector(edit rng, 20.0))
+    points.push(Point { name: "p{i}", measured, reference: intended, weight: none })
+  }
+
+  if rng.below(4) == 0 {
+    for edit point in points { point.measured.z *= -1.0 }
+  }
+
+  rng.shuffle(edit points)
+  points
+}
+
+fn measured_file(points: [Point], blanked: [Text]) -> Text {
+  var file = "name,x,y,z,weight\n"
+  for Point { name, measured: at, weight, .. } in points {
+    cell = if weight is some(number) and not blanked.has(name) { "{number}" } else { "" }
+    file.add("{name},{at.x},{at.y},{at.z},{cell}\n")
+  }
+
+  file
+}
+
+// Does the option's job by hand: the model picks the datums, and runs without it give the answer.
+fn answer_by_hand(points: [Point], tolerance: F64) -> CommandResult {
+  whole = gauge(measured_file(points, []))
+  if whole.exit_code != 0 { return whole }
+
+  names = points.filter(point => point.weight is not none).map(point => point.name)
+  places = List.filled_by(names.size, place => place)
+  choices = modeled_choices(alignment.datums_of(points), tolerance)
+    .map(keeps => places.filter(place => not keeps[place]).map(place => names[place]))
+  set_aside = choices.first() else return failure(1, report.explain_disagreement(tolerance))
+  blanked = gauge(measured_file(points, set_aside))
+  if blanked.exit_code != 0 { return blanked }
+
+  kept_count = names.size - set_aside.size
+  var added = "Datums: {kept_count} of {names.size} agree within {tolerance.to_fixed(2)} mm."
+  if not set_aside.is_empty() { added.add(" Set aside: {set_aside.join(", ")}.") }
+  if choices.get(1) is some(rival) {
+    added.add("\nWarning: it's unclear which datums are bent.")
+    added.add(" Setting aside {rival.join(", ")} instead would also work.")
+  }
+
+  last_note = "Not measured: skipped.\n"
+  CommandResult { stdout: blanked.stdout.replace(last_note, "{last_note}{added}\n") }
+}
+
+test "the answer is what blanking the model's choice by hand gives" (seed: u64) with scenarios {
+  var rng = random.new(seed), intended = "name,x,y,z\nskipped,0,0,0\n"
+  (points, tolerance) = (crashed_frame(edit rng), random_tolerance(edit rng))
+  for Point { name, reference: at, .. } in points.reversed() {
+    intended.add("{name},{at.x},{at.y},{at.z}\n")
+  }
+
+  with_tool(() => {
+    write_file("ref.csv", intended)
+    expect gauge_agreeing("{tolerance}", measured_file(points, []))
+      == answer_by_hand(points, tolerance)
+  })
+}
+
+test "a datum that's set aside can't send control codes to the terminal" with scenarios {
+  with_tool(() => {
+    write_file("ref.csv", reference.replace("tower", "\u{1b}[8m"))
+    printed = gauge_agreeing("1", "{bent.replace("tower", "\u{1b}[8m")}1").stdout
+    expect printed.contains("Set aside") and not printed.contains("\u{1b}")
   })
 }
