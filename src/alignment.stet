@@ -160,6 +160,8 @@ fn as_datum(point: Point) -> Datum? {
 
 // The datums have to stand clear of every line in both files, both with and without their weights.
 pub fn line_refusal(datums: [Datum]) -> Refusal? {
+  require not datums.is_empty()
+
   claim (result is none) == are_clear_of_lines(datums)
   claim result is none | some(:near_line(_, _)) | some(:weighted_onto_line(_, _))
 
@@ -187,7 +189,7 @@ fn near_line(datums: [Datum]) -> (Kind, Shape)? {
 }
 
 // The rule as NOTES.md gives it. Only claims use these, so that a slip in the check is caught.
-fn are_clear_of_lines(datums: [Datum]) -> Bool {
+pub fn are_clear_of_lines(datums: [Datum]) -> Bool {
   are_clear_in_both_files(with_equal_weights(datums)) and are_clear_in_both_files(datums)
 }
 

@@ -25,8 +25,27 @@ pub data Candidate { group: Group, worst_gap: F64 }
 pub fn largest_agreeing(datums: [Datum], tolerance: F64) -> List<Candidate> {
   require datums.size <= max_datums
 
+  claim every candidate in result {
+    is_group_of(candidate.group, datums)
+      and agree(members(datums, candidate.group), datums.size, tolerance)
+  }
+
+  // No group that agrees is larger, and the list is only empty if there's none.
+  claim every group: Group {
+    if is_group_of(group, datums) and agree(members(datums, group), datums.size, tolerance) {
+      not result.is_empty()
+        and every candidate in result { group.count_ones() <= candidate.group.count_ones() }
+    }
+  }
+
   smallest = max(3, datums.size / 2 + 1)
   for size in reverse smallest..datums.size + 1 {
+    invariant every group: Group {
+      if is_group_of(group, datums) and group.count_ones() >= size {
+        not fit_within(members(datums, group), tolerance)
+      }
+    }
+
     found = agreeing_of_size(datums, size, tolerance)
     if not found.is_empty() { return found.sorted_by(candidate => rank(candidate)) }
   }
@@ -42,8 +61,36 @@ fn rank(candidate: Candidate) -> (F64, u32) {
 fn agreeing_of_size(datums: [Datum], size: Int, tolerance: F64) -> List<Candidate> {
   require 3 <= size <= datums.size <= max_datums
 
+  claim every candidate in result {
+    is_group_of(candidate.group, datums)
+      and candidate.group.count_ones() == size
+      and fit_within(members(datums, candidate.group), tolerance)
+  }
+
+  claim every group: Group {
+    if is_group_of(group, datums)
+        and group.count_ones() == size
+        and fit_within(members(datums, group), tolerance) {
+      result.any(candidate => candidate.group == group)
+    }
+  }
+
   var found = List<Candidate>()
   for number in 0..(1 << datums.size) {
+    invariant every candidate in found {
+      is_group_of(candidate.group, datums)
+        and candidate.group.count_ones() == size
+        and fit_within(members(datums, candidate.group), tolerance)
+    }
+
+    invariant every earlier: Group {
+      if earlier < number
+          and earlier.count_ones() == size
+          and fit_within(members(datums, earlier), tolerance) {
+        found.any(candidate => candidate.group == earlier)
+      }
+    }
+
     group = u32(number)
     if group.count_ones() != size { continue }
     if worst_gap_within(members(datums, group), tolerance) is some(worst_gap) {
@@ -54,11 +101,17 @@ fn agreeing_of_size(datums: [Datum], size: Int, tolerance: F64) -> List<Candidat
   found
 }
 
-fn members(datums: [Datum], group: Group) -> List<Datum> {
+pub fn members(datums: [Datum], group: Group) -> List<Datum> {
   require datums.size <= max_datums
+
+  claim identical(result, selected(datums, group))
+  claim if is_group_of(group, datums) { result.size == group.count_ones() }
 
   var picked = List<Datum>()
   for place, datum in datums {
+    invariant identical(picked, selected(datums[..place], group))
+    invariant picked.size == (group & ((u32(1) << place) - 1)).count_ones()
+
     if has(group, place) { picked.push(datum) }
   }
 
@@ -67,6 +120,8 @@ fn members(datums: [Datum], group: Group) -> List<Datum> {
 
 // Returns none if the datums can't fix the rotation, or their fit leaves one too far off.
 fn worst_gap_within(datums: [Datum], tolerance: F64) -> F64? {
+  claim (result is not none) == fit_within(datums, tolerance)
+
   found = fit.best(datums)
   if not found.is_unique { return none }
 
@@ -80,4 +135,31 @@ fn worst_gap_within(datums: [Datum], tolerance: F64) -> F64? {
   // This takes longer than the fit, so it's left until last.
   if alignment.line_refusal(datums) is not none { return none }
   worst_gap
+}
+
+// The rules as the owner gives them. Only claims use these, so that a slip in the search is caught.
+pub fn agree(group: [Datum], datum_count: Size, tolerance: F64) -> Bool {
+  group.size >= 3 and 2 * group.size > datum_count and fit_within(group, tolerance)
+}
+
+fn fit_within(datums: [Datum], tolerance: F64) -> Bool {
+  found = fit.best(datums)
+  found.is_unique
+    and alignment.are_clear_of_lines(datums)
+    and datums.all(
+      datum => (found.movement.apply(datum.measured) - datum.reference).length().round_to(2)
+        <= tolerance
+    )
+}
+
+pub spec fn is_group_of(group: Group, datums: [Datum]) -> Bool {
+  datums.size <= 20 and group < 1 << datums.size
+}
+
+pub spec fn selected(datums: [Datum], group: Group) -> [Datum] {
+  require datums.size <= 20
+
+  last = datums.last() else return []
+  place = datums.size - 1
+  selected(datums[..place], group) + if ((group >> place) & 1) == 1 { [last] } else { [] }
 }
