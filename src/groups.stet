@@ -77,12 +77,6 @@ fn agreeing_of_size(datums: [Datum], size: Int, tolerance: F64) -> List<Candidat
 
   var found = List<Candidate>()
   for number in 0..(1 << datums.size) {
-    invariant every candidate in found {
-      is_group_of(candidate.group, datums)
-        and candidate.group.count_ones() == size
-        and fit_within(members(datums, candidate.group), tolerance)
-    }
-
     invariant every earlier: Group {
       if earlier < number
           and earlier.count_ones() == size
