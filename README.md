@@ -35,6 +35,47 @@ first, and also has `weight`:
 A weight above 0 makes the point a datum, and a larger one means more confidence. Leave it blank, or
 write 0, for a point that may be damaged. Every measured name has to be in the reference.
 
+## Finding bent datums
+
+One bent datum skews every gap. If you aren't sure which are sound, add `--agree` with how closely
+they must agree, from 0.01 to 100 mm. It's rounded to two decimals. There may be up to 20 datums.
+Here both towers were marked as datums too:
+
+    $ tmp/main --agree 1.5 example/six_datums.csv example/reference.csv
+    Point              Datum weight      dx      dy     dz  Overall
+    floor front left              1   +0.15   -0.14  +0.18     0.27
+    floor front right             1   -0.37   +0.11  -0.01     0.39
+    floor rear left               2    0.00   +0.05  -0.04     0.07
+    floor rear right              2   -0.05   -0.14  +0.06     0.16
+    tower left                    1   +0.30   +0.21  -0.20     0.42
+    tower right                   -   +5.95   -3.46  +1.99     7.16
+    rail end left                 -   +1.16   -7.49  +0.59     7.60
+    rail end right                -  +23.96  -11.05  +8.51    27.72
+
+    Gaps are in mm: measured minus reference, along the reference's axes.
+    Fit: turned 3.44 degrees, then shifted (-1551.33, -808.50, -409.87) mm.
+    Largest gap: 27.72 mm, at rail end right.
+    Datums: 5 of 6 agree within 1.50 mm. Set aside: tower right.
+
+The report is what you'd get by blanking the weights of the datums that were set aside. A group of
+datums agrees if:
+
+- It has at least three, and more than half of all the datums, by count and not by weight.
+- By itself, it isn't near a line, and doesn't fit many rotations.
+- After its own weighted fit, each member's Overall gap, as printed, is at most your number.
+
+The largest group that agrees is kept. Among groups of that size, the best is the one whose worst
+member has the smallest gap, and then the one that keeps the earliest row where they differ. If
+there's more than one, the report names all that the second best would set aside:
+
+    Warning: it's unclear which datums are bent. Setting aside floorF_R instead would also work.
+
+If no group agrees, it prints no gaps and exits with 1. Add sound datums, or allow more. Whatever is
+refused without the option is refused with it, and so are kept datums that show a mirror image.
+
+**The measurements can't always show which datums are sound.** Bent datums that moved together can
+outnumber the sound ones, and three datums can hardly check one another, so six or more are best.
+
 ## Weak datums
 
 Datums that are close together, or all along one side, hold the frame loosely. A small error in one
@@ -64,20 +105,25 @@ It explains the problem on standard error, prints no gaps, and exits with 1 if:
 - The data is clearly a mirror image, as when an axis was recorded backward.
 - Many rotations fit equally well. Swapped names can cause that, but they usually only get a warning
   that a datum is far off.
+- With `--agree`, too few datums agree.
 
 Datums that share a plane, to within 2.5 mm, are accepted. They can't show a mirror image by
 themselves, so measure some points well off that plane too.
 
 A badly bent datum can hide a mirror image, or get a properly recorded frame refused as one. The
 files alone can't always settle which it is. If you doubt a datum, take its weight off and run the
-command again.
+command again. `--agree` won't do that for a frame that's refused.
 
-A mistake in the command or a file exits with 2, and a report that couldn't be written with 101, or
-with 141 if its pipe was closed. NOTES.md has the exact tolerances.
+A mistake in the command or a file exits with 2, and so does `--agree` with over 20 datums. A report
+that couldn't be written exits with 101, or with 141 if its pipe was closed. NOTES.md has the exact
+tolerances.
 
 ## How sure it is
 
 **Proved**
+
+With `--agree`, what this says about the fit, the datums and the warnings is true of the frame once
+the weights of those set aside are blanked.
 
 - The fit never stretches or mirrors. Its rotation keeps the axes at unit length, at right angles
   and right-handed, to within 1e-13. With coordinates up to 10 m and a shift up to 100 m, rounding
@@ -114,6 +160,16 @@ with 141 if its pipe was closed. NOTES.md has the exact tolerances.
 - Each point's magnification is taken at its reference position, from all of the datums. The points
   that are picked for its warning are just those where it rounds to over 3.0, in the order of the
   rows. Working out the figure, and printing the warning from those points, is only tested.
+- With `--agree`, the kept datums agree within the number, and no larger group does. Too few are
+  only said to agree if no group does. Which of the largest groups is best or second best is only
+  tested, and so are reading the number and rounding it.
+- The alignment that `--agree` reports is exactly the usual one for the same points, with some
+  weights blanked. The names that it keeps as set aside are just those points', in the order of the
+  rows. The new lines' text, and that the rest of the report is spelled as usual, is only tested.
+- `--agree` turns down over 20 datums before any refusal. With 20 or fewer, a frame that's refused
+  without it is refused with it, for the same reason. The only other refusals are that too few
+  agree, or a mirror image. That the kept datums decide the latter, and the exit code and words for
+  each refusal, are only tested.
 - Apart from the help, nothing goes to standard output unless the frame was accepted, and a run that
   succeeds prints just that frame's report. The two files are never mixed up. Once the command line
   is accepted, a refusal or a failure never exits with 0. An accepted frame exits with 0 if its
@@ -137,4 +193,7 @@ rotation is built from has unit length.
 - Mirror images that are less plain than those above. Each tolerance in NOTES.md for them is tried
   from both sides.
 - That a sound datum well off the plane of the others shows damage to be real, and not mirrored.
-- Reading the files, the report's text and warnings, the example above, and scans of 200,000 points.
+- Reading the files, the report's text and warnings, the examples above, and scans of 200,000
+  points.
+- The whole answer with `--agree`, against a slow model's choice of datums with their weights blanked
+  by hand. Its longest search, of 20 datums among 1,000 other points, takes about a second.

@@ -122,10 +122,11 @@ test "every point is printed once, in order, with its true gap" (seed: u64) with
 const readme: [u8] = embed "../README.md"
 const example = embed "../example/"
 
-test "the example prints just the report that README.md shows" with scenarios {
-  // The command and its report make up one indented block.
-  (_, some(rest)) = readme.utf8_lossy().cut_text("\n    $ tmp/main ") else panic("it has a command")
-  lines = rest.lines()
+test "each example prints just the report that README.md shows" with scenarios {
+  // A command and its report make up one indented block.
+  parts = readme.utf8_lossy().split_text("\n    $ tmp/main ").map(part => copy part)
+  expect parts.size == 3
+  lines = parts[each(1, 2)].lines()
   end = 1
     + (lines[1..].find_where(line => not line.is_empty() and not line.starts_with("    "))
       else panic("some words follow the report"))
