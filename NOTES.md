@@ -2,14 +2,18 @@
 
 ## Open questions about the spec
 
-None.
+- What should happen when a chart uses `A` and `a` for the two sides? The ticket on capitals doesn't
+  say. They stay two points, and an exact spelling wins, so files that worked before give the same
+  report. But a gauge that writes only capitals can't tell them apart: if it measures just `a` and
+  writes `A`, that's compared with the chart's `A`, as it always was. Should that get a warning?
 
 ## Rules that must always hold
 
 1. The fit never stretches or mirrors the frame. It only turns and shifts it.
 2. Only datums influence the fit, so damage elsewhere shows at its full size.
 3. No other turn and shift brings the datums closer, by their weighted squared distances.
-4. Every point that I measured is reported, against the reference point of the same name.
+4. Every point that I measured is reported, against the reference point that its name matches. No
+   two are reported against the same one.
 5. If my datums can't fix the rotation, as when they lie along one line, I get no numbers.
 6. A clear mirror image is refused and explained, but good datums that share a plane are accepted.
 7. If my datums magnify measuring errors more than 3.0 times at a point that I measured, the report
@@ -20,11 +24,19 @@ None.
 10. Apart from its new lines, a report with `--agree` is exactly what I'd get by blanking the weights
     of the datums that it names as set aside. So rules 2, 3 and 7 are then about the kept datums.
 11. `--agree` never gives me numbers for files that are refused without it.
+12. A report is exactly what I'd get by retyping each measured name as that report spells it.
+13. Names that differ in more than their capitals, or the spaces around them, are never matched.
+    Only A to Z count as capitals.
 
 ## Other rules
 
-- Names are compared exactly, apart from spaces around them, since body charts often use `A` and `a`
-  for the two sides. A name may appear once in each file.
+- A name may appear once in each file. Within a file, names that differ in their capitals are
+  different points, since body charts often use `A` and `a` for the two sides.
+- A measured name matches the reference name that's spelled exactly like it, or else the only one
+  that differs from it just in capitals. If there are several of those, the run exits with 2, even
+  if other rows have taken all but one.
+- Two measured names that match the same reference point exit with 2, even if one is exact.
+- Names are matched once both files have been read, and the first row that can't be is reported.
 - Columns may be in any order and any case. Other columns and blank rows are ignored. The files have
   to be UTF-8.
 - The measured file marks the datums, since which landmarks can be trusted depends on where the
