@@ -66,6 +66,15 @@ fn refused(refusal: Refusal) -> Failure {
   Failure { cause: :refused, message: report.explain(refusal) }
 }
 
+fn unpaired(problem: survey.Problem, reference: cli.File) -> Failure {
+  bad_input(match problem {
+    :unmatched(name) => "{reference.text()} has no point named \"{name}\", but it was measured"
+    :ambiguous(name, candidates) => "the measured \"{name}\" could be \"{candidates.join(`" or "`)}\" in {reference.text()}. Spell it exactly as the one that you mean"
+    :measured_twice(first, second, name) =>
+      "\"{name}\" in {reference.text()} was measured twice, as \"{first}\" and as \"{second}\""
+  })
+}
+
 fn load(file: cli.File, kind: Kind) -> Entries {
   text = io.read_text(file.path()) catch e { fail bad_input(e.unquoted()) }
   point_file.parse(text, kind) catch e {
@@ -121,10 +130,8 @@ fn run(options: Options) {
 
   measured = load(options.measured, :measured)
   reference = load(options.reference, :reference)
-  paired = survey.pair(measured, reference) catch e {
-    fail bad_input(
-      "{options.reference.text()} has no point named \"{e.name}\", but it was measured"
-    )
+  paired = survey.pair(measured, reference) catch problem {
+    fail unpaired(problem, options.reference)
   }
 
   text = if options.agree is some(typed) {

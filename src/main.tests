@@ -1001,3 +1001,22 @@ test "a datum that's set aside can't send control codes to the terminal" with sc
     expect printed.contains("Set aside") and not printed.contains("\u{1b}")
   })
 }
+
+// The tests from here on are of names that differ in their capitals.
+
+test "a name that could be several points exits with 2, and lists them" with scenarios {
+  with_tool(() => {
+    write_file("ref.csv", reference.replace("tower left", "Tower right"))
+    expect gauge(bent.upper_ascii()) == failure(
+      2,
+      `the measured "TOWER RIGHT" could be "Tower right" or "tower right" in ref.csv. Spell it exactly as the one that you mean`,
+    )
+  })
+}
+
+test "a point that's measured under two spellings exits with 2, and quotes both" with scenarios {
+  with_tool(() => {
+    expect gauge("{bent}\nREAR LEFT,600,2000,350,")
+      == failure(2, `"rear left" in ref.csv was measured twice, as "rear left" and as "REAR LEFT"`)
+  })
+}

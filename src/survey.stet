@@ -1,18 +1,21 @@
-// Pairs each measured point with the reference point of the same name.
+// Pairs each measured point with the reference point that its name matches.
 import ./cloud { Position, Weight }
+import ./names { Index }
 import ./point_file { Entries }
 
-// Only a datum has a weight.
+// The name is spelled as in the reference. Only a datum has a weight.
 pub data Point { name: Text, measured: Position, reference: Position, weight: Weight? }
 
 // `unmeasured` names the reference points that the shop skipped.
 pub data Survey { points: List<Point>, unmeasured: List<Text> }
 
-// A measured point has no reference. Leaving it out could hide damage behind a typing mistake.
-pub data Unmatched { name: Text }
+// A measured point has no reference of its own. Leaving it out, or guessing, could hide damage.
+pub type Problem =
+  | unmatched(Text)
+  | ambiguous(name: Text, candidates: List<Text>)
+  | measured_twice(first: Text, second: Text, reference: Text)
 
 pub fn pair(measured: Entries, reference: Entries) -> Survey {
-  claim fails == any name in measured.keys() { not reference.has(name) }
   claim if succeeds { result.points.size == measured.size }
   claim if succeeds {
     every i in 0..measured.size {
@@ -22,29 +25,57 @@ pub fn pair(measured: Entries, reference: Entries) -> Survey {
 
   claim if succeeds {
     every name: Text {
-      result.unmeasured.has(name) == (reference.has(name) and not measured.has(name))
+      result.unmeasured.has(name)
+        == (reference.has(name) and every point in result.points { point.name != name })
     }
   }
 
+  index = Index(reference.keys())
   var points = List<Point>()
+
+  // For each reference point, this is the measured row that matched it.
+  var rows: List<Size?> = List.filled(reference.size, none)
   for name, entry in measured {
-    intended = reference.get(name) else fail Unmatched { name }
+    place = place_of(name, reference, index)
+    if rows[place] is some(earlier) {
+      fail Problem.measured_twice(measured.key_at(earlier), name, reference.key_at(place))
+    }
+
+    rows[place] = points.size
     points.push(Point {
-      name,
+      name: reference.key_at(place),
       measured: entry.position,
-      reference: intended.position,
+      reference: reference.value_at(place).position,
       weight: entry.weight,
     })
   }
 
-  Survey { points, unmeasured: reference.keys().filter(name => not measured.has(name)) }
+  var unmeasured = List<Text>()
+  for place, row in rows {
+    if row is none { unmeasured.push(reference.key_at(place)) }
+  }
+
+  Survey { points, unmeasured }
 }
 
-// The point holds just what the two files say under this name.
+// An exact spelling comes first, since body charts often use `A` and `a` for the two sides.
+fn place_of(name: Text, reference: Entries, index: Index) -> Size {
+  reference.position(name) else match index.find(name) {
+    :at(place) => place
+    :nowhere => fail Problem.unmatched(name)
+    :several => fail Problem.ambiguous(
+      name,
+      reference.keys().filter(other => other.equals_no_case_ascii(name)),
+    )
+  }
+}
+
+// The point holds just what the measured file says under this name, and the reference under its
+// own.
 spec fn is_paired(point: Point, name: Text, measured: Entries, reference: Entries) -> Bool {
-  point.name == name
+  point.name.lower_ascii() == name.lower_ascii()
     and measured.get(name) is some(found)
-    and reference.get(name) is some(intended)
+    and reference.get(point.name) is some(intended)
     and identical(point.measured, found.position)
     and identical(point.weight, found.weight)
     and identical(point.reference, intended.position)

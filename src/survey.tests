@@ -1,5 +1,5 @@
 import vectors { vec3 }
-import ./point_file { parse }
+import ./point_file { Entry, parse }
 
 test "points are paired by name, whatever the order" {
   measured = parse("name,x,y,z,weight\nb,1,1,1,2\na,2,2,2,\n", :measured)
@@ -23,7 +23,48 @@ test "points are paired by name, whatever the order" {
   }
 }
 
-test "a measured point has to have a reference, in the same case" {
-  measured = parse("name,x,y,z\nA,1,1,1\n", :measured)
-  expect pair(measured, parse("name,x,y,z\na,1,1,1\n", :reference)) fails Unmatched { name: "A" }
+// Each point's x is its row.
+fn named(spellings: [Text]) -> Entries {
+  var entries = Entries()
+  for row, name in spellings {
+    entries[name] = Entry { position: vec3(F64(row), 0.0, 0.0), weight: none }
+  }
+
+  entries
+}
+
+// Returns each point's name, with the row that its reference position came from.
+fn matched(survey: Survey) -> List<(Text, F64)> {
+  survey.points.map(point => (point.name, point.reference.x))
+}
+
+test "a name matches whatever its capitals, and takes the reference's spelling" {
+  paired = pair(named(["RAIL_R", "tower_l"]), named(["TOWER_L", "sub", "rail_R"]))
+  expect matched(paired) == [("rail_R", 2.0), ("TOWER_L", 0.0)] and paired.unmeasured == ["sub"]
+}
+
+test "a measured point has to have a reference" {
+  expect pair(named(["A", "B"]), named(["a"])) fails :unmatched("B")
+  expect pair(named(["A"]), named([])) fails :unmatched("A")
+}
+
+test "an exact spelling wins, so a chart can use A and a for its two sides" {
+  chart = named(["A", "a", "b"])
+  expect matched(pair(named(["a", "B", "A"]), chart)) == [("a", 1.0), ("b", 2.0), ("A", 0.0)]
+  expect pair(named(["a"]), chart).unmeasured == ["A", "b"]
+  expect pair(named(["A"]), chart).unmeasured == ["a", "b"]
+}
+
+test "a name that could be either of two isn't guessed, even if one is taken" {
+  measured: List<Text> = each(["AB"], ["Ab", "AB"], ["AB", "aB"])
+  expect pair(named(measured), named(["Ab", "c", "aB"])) fails :ambiguous("AB", ["Ab", "aB"])
+}
+
+test "a reference point can't be measured twice" {
+  (first, second) = each(("ab", "AB"), ("AB", "ab"), ("Ab", "aB"))
+  expect pair(named(["c", first, "d", second]), named(["ab", "c", "d"])) fails :measured_twice(
+    first,
+    second,
+    "ab",
+  )
 }
