@@ -1,3 +1,4 @@
+import random
 import vectors { vec3 }
 import ./point_file { Entry, parse }
 
@@ -67,4 +68,59 @@ test "a reference point can't be measured twice" {
     second,
     "ab",
   )
+}
+
+// The slow model goes by the ticket's words, and shares nothing with the code.
+fn modeled_capitals(name: Str) -> List<Char> {
+  (small, capitals) =
+    ("abcdefghijklmnopqrstuvwxyz".char_list(), "ABCDEFGHIJKLMNOPQRSTUVWXYZ".char_list())
+  name.char_list().map(c => small.find(c).map(at => capitals[at]) else c)
+}
+
+// Returns the measured names as they'd have to be retyped.
+fn modeled_spellings(measured: [Text], chart: [Text]) -> List<Text> {
+  var retyped = List<Text>()
+  for name in measured {
+    candidates = chart.filter(other => {
+      if chart.has(name) {
+        other == name
+      } else {
+        modeled_capitals(other) == modeled_capitals(name)
+      }
+    })
+
+    if candidates.is_empty() { fail Problem.unmatched(name) }
+    [spelling] = candidates else fail Problem.ambiguous(name, candidates)
+    if retyped.find(spelling) is some(row) {
+      fail Problem.measured_twice(measured[row], name, spelling)
+    }
+
+    retyped.push(spelling)
+  }
+
+  retyped
+}
+
+fn confusable_names(edit rng: random.Rng, most: Int) -> List<Text> {
+  var all: List<Text> = ["ab", "Ab", "aB", "AB", "a", "A", "z[", "Z[", "z\{", "äz", "äZ", "Äz"]
+  rng.shuffle(edit all)
+  all[..rng.between(0, most)]
+}
+
+test "the answer is what retyping the names by a slow model gives" (seed: u64) {
+  var rng = random.new(seed)
+  (measured, chart) = (confusable_names(edit rng, 5), confusable_names(edit rng, 12))
+  retyped = modeled_spellings(measured, chart) catch expected {
+    _ = pair(named(measured), named(chart)) catch problem {
+      expect problem == expected
+      return
+    }
+
+    panic("the model refuses these names")
+  }
+
+  paired = pair(named(measured), named(chart))
+  expect paired == pair(named(retyped), named(chart))
+  expect paired.points.map(point => point.name) == retyped
+  expect paired.unmeasured == chart.filter(name => not retyped.has(name))
 }

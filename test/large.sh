@@ -21,3 +21,11 @@ awk -v count="$count" 'BEGIN {
 "$PROGRAM" measured.csv reference.csv > out
 test "$(grep -Ec '^p[0-9]+ +[-0-9]+( +0\.00){4}$' out)" = $((count - 1))
 grep -Eq '^p12345 +- +0\.00 +0\.00 +\+7\.00 +7\.00$' out
+
+# With every measured name in capitals, the report is the same. It takes under a second, where a
+# pass over the reference for each name would take minutes.
+tr a-z A-Z < measured.csv > capitals.csv
+start=$(date +%s)
+"$PROGRAM" capitals.csv reference.csv > capitals_out
+test $(($(date +%s) - start)) -le 20
+cmp out capitals_out
