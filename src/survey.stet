@@ -1,6 +1,6 @@
 // Pairs each measured point with the reference point that its name matches.
 import ./cloud { Position, Weight }
-import ./names { Index }
+import ./names { Index, are_alike }
 import ./point_file { Entries }
 
 // The name is spelled as in the reference. Only a datum has a weight.
@@ -16,6 +16,7 @@ pub type Problem =
   | measured_twice(first: Text, second: Text, reference: Text)
 
 pub fn pair(measured: Entries, reference: Entries) -> Survey {
+  claim succeeds == can_be_paired(measured.keys(), reference)
   claim if succeeds { result.points.size == measured.size }
   claim if succeeds {
     every i in 0..measured.size {
@@ -30,14 +31,42 @@ pub fn pair(measured: Entries, reference: Entries) -> Survey {
     }
   }
 
+  // No two measurements are reported as the same point.
+  claim if succeeds {
+    every i in 0..measured.size {
+      every j in 0..i { result.points[i].name != result.points[j].name }
+    }
+  }
+
+  // Names that are spelled as in the reference are never refused, or taken for another point.
+  claim if every name in measured.keys() { reference.has(name) } { succeeds }
+  claim if succeeds {
+    every i, name in measured.keys() {
+      if reference.has(name) { result.points[i].name == name }
+    }
+  }
+
   index = Index(reference.keys())
   var points = List<Point>()
 
   // For each reference point, this is the measured row that matched it.
   var rows: List<Size?> = List.filled(reference.size, none)
   for name, entry in measured {
+    invariant rows.size == reference.size
+    invariant every at, row in rows {
+      if row is some(i) {
+        i < points.size and points[i].name == reference.keys()[at]
+      } else {
+        every point in points { point.name != reference.keys()[at] }
+      }
+    }
+
+    invariant every i, point in points { is_paired(point, measured.keys()[i], measured, reference) }
+
     place = place_of(name, reference, index)
     if rows[place] is some(earlier) {
+      prove name == measured.keys()[points.size]
+      prove matches(measured.keys()[earlier], reference.keys()[place], reference)
       fail Problem.measured_twice(measured.key_at(earlier), name, reference.key_at(place))
     }
 
@@ -50,8 +79,21 @@ pub fn pair(measured: Entries, reference: Entries) -> Survey {
     })
   }
 
+  prove every i, name in measured.keys() {
+    reference.keys().has(points[i].name)
+      and matches(name, points[i].name, reference)
+      and every j in 0..i { not matches(measured.keys()[j], points[i].name, reference) }
+  }
+
+  prove can_be_paired(measured.keys(), reference)
+
   var unmeasured = List<Text>()
   for place, row in rows {
+    invariant every name: Text {
+      unmeasured.has(name)
+        == any at in 0..place { rows[at] is none and reference.keys()[at] == name }
+    }
+
     if row is none { unmeasured.push(reference.key_at(place)) }
   }
 
@@ -60,6 +102,13 @@ pub fn pair(measured: Entries, reference: Entries) -> Survey {
 
 // An exact spelling comes first, since body charts often use `A` and `a` for the two sides.
 fn place_of(name: Text, reference: Entries, index: Index) -> Size {
+  proved require index.is_of(reference.keys())
+
+  claim if succeeds { result < reference.size }
+  claim every place, spelling in reference.keys() {
+    matches(name, spelling, reference) == (succeeds and result == place)
+  }
+
   reference.position(name) else match index.find(name) {
     :at(place) => place
     :nowhere => fail Problem.unmatched(name)
@@ -70,10 +119,27 @@ fn place_of(name: Text, reference: Entries, index: Index) -> Size {
   }
 }
 
+// `spelling` is the name itself, or failing that, the only one in the reference that's like it.
+spec fn matches(name: Text, spelling: Text, reference: Entries) -> Bool {
+  if reference.has(name) { return spelling == name }
+  reference.has(spelling)
+    and every other in reference.keys() { are_alike(name, other) == (other == spelling) }
+}
+
+// Each name matches a reference point, and no two match the same one.
+spec fn can_be_paired(measured: [Text], reference: Entries) -> Bool {
+  every i, name in measured {
+    any spelling in reference.keys() {
+      matches(name, spelling, reference)
+        and every j in 0..i { not matches(measured[j], spelling, reference) }
+    }
+  }
+}
+
 // The point holds just what the measured file says under this name, and the reference under its
 // own.
 spec fn is_paired(point: Point, name: Text, measured: Entries, reference: Entries) -> Bool {
-  point.name.lower_ascii() == name.lower_ascii()
+  matches(name, point.name, reference)
     and measured.get(name) is some(found)
     and reference.get(point.name) is some(intended)
     and identical(point.measured, found.position)
