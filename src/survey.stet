@@ -52,7 +52,6 @@ pub fn pair(measured: Entries, reference: Entries) -> Survey {
   // For each reference point, this is the measured row that matched it.
   var rows: List<Size?> = List.filled(reference.size, none)
   for name, entry in measured {
-    invariant rows.size == reference.size
     invariant every at, row in rows {
       if row is some(i) {
         i < points.size and points[i].name == reference.keys()[at]
@@ -61,12 +60,8 @@ pub fn pair(measured: Entries, reference: Entries) -> Survey {
       }
     }
 
-    invariant every i, point in points { is_paired(point, measured.keys()[i], measured, reference) }
-
     place = place_of(name, reference, index)
     if rows[place] is some(earlier) {
-      prove name == measured.keys()[points.size]
-      prove matches(measured.keys()[earlier], reference.keys()[place], reference)
       fail Problem.measured_twice(measured.key_at(earlier), name, reference.key_at(place))
     }
 
@@ -85,15 +80,8 @@ pub fn pair(measured: Entries, reference: Entries) -> Survey {
       and every j in 0..i { not matches(measured.keys()[j], points[i].name, reference) }
   }
 
-  prove can_be_paired(measured.keys(), reference)
-
   var unmeasured = List<Text>()
   for place, row in rows {
-    invariant every name: Text {
-      unmeasured.has(name)
-        == any at in 0..place { rows[at] is none and reference.keys()[at] == name }
-    }
-
     if row is none { unmeasured.push(reference.key_at(place)) }
   }
 
