@@ -33,7 +33,21 @@ first, and also has `weight`:
     tower left,934.4,315.2,1029.7,
 
 A weight above 0 makes the point a datum, and a larger one means more confidence. Leave it blank, or
-write 0, for a point that may be damaged. Every measured name has to be in the reference.
+write 0, for a point that may be damaged.
+
+## How names are matched
+
+Every measured name has to match one in the reference. Capitals don't matter in either file, and nor
+do spaces around a name, so `TOWER_L` matches `tower_L`. That covers just the letters A to Z:
+`TOWER-L` doesn't match `tower_L`, and `TRÄGER` doesn't match `Träger`. The report spells each name
+as the reference does.
+
+A reference may have names that differ only in capitals, such as `A` and `a` for the two sides. They
+are different points, and have to be spelled exactly. So `AB` exits with 2 if it could be `Ab` or
+`aB`. **A measured `A` is always taken for the reference's `A`,** even if you measured `a`. If your
+gauge writes only capitals, give such points names like `A_L` and `A_R`.
+
+Two measured names that match the same point, such as `tower_L` and `TOWER_L`, also exit with 2.
 
 ## Finding bent datums
 
@@ -133,9 +147,12 @@ the weights of those set aside are blanked.
   may be bent, added, left out or in any row.
 - The fit is given every datum, with just the positions and weight that were read. That it finds the
   best movement for them is only tested.
-- Each point that was read is paired with the reference point of its name, and pairing fails just
-  when there's none. Each gets one residual: its position after the movement, minus its reference.
-  The remaining reference points are set aside as not measured.
+- Each point that was read is paired with the reference point of exactly its name, or else with the
+  only one whose name differs just in the capitals of A to Z, and it takes that spelling. Pairing
+  fails just when a point has no such match, or two have the same one. Dropping the spaces around a
+  name, and which mistake is reported, are only tested.
+- Each point gets one residual: its position after the movement, minus its reference. The remaining
+  reference points are set aside as not measured.
 - An accepted frame has at least three datums, and a fit that was found to be unique. Their leverage
   is at least 1 mm and 1% of their length, in both files, with their weights and with equal ones. A
   frame is only refused on one of those grounds if it fails that check. Working out the leverage,

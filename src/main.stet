@@ -22,6 +22,10 @@ claim never uses Stdout except [io.with_stdout, cli.read, cli.report]
 // named weight, where a number above 0 makes the point a datum. Only datums influence the fit. It
 // needs at least three that aren't near one line.
 //
+// Names match whatever their capitals (A to Z only) or the spaces around them, and the report
+// spells them as REFERENCE does. If it has names that differ only in capitals, such as A and a,
+// those have to be spelled exactly. Each point may be measured once.
+//
 // With --agree, it finds the bent datums. It keeps the largest group whose own fit leaves each
 // member within MM, and sets the rest aside, as if their weights were blank. The group needs more
 // than half of the datums, and at least three. There may be up to 20 datums.

@@ -1236,3 +1236,9 @@ test "a capital outside A to Z isn't matched" with scenarios {
     expect gauge(measured) == failure(2, `ref.csv has no point named "TRÄGER", but it was measured`)
   })
 }
+
+test "the help says how names are matched" with scenarios {
+  with_tool(() => {
+    expect run_command("--help").stdout.contains("whatever their capitals")
+  })
+}
