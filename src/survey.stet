@@ -46,7 +46,9 @@ pub fn pair(measured: Entries, reference: Entries) -> Survey {
     }
   }
 
-  index = Index(reference.keys())
+  // Files that spell their names the same way don't pay for the index.
+  needs_index = measured.any((name, _) => not reference.has(name))
+  index = if needs_index { Index(reference.keys()) } else { Index([]) }
   var points = List<Point>()
 
   // For each reference point, this is the measured row that matched it.
@@ -90,7 +92,7 @@ pub fn pair(measured: Entries, reference: Entries) -> Survey {
 
 // An exact spelling comes first, since body charts often use `A` and `a` for the two sides.
 fn place_of(name: Text, reference: Entries, index: Index) -> Size {
-  proved require index.is_of(reference.keys())
+  proved require reference.has(name) or index.is_of(reference.keys())
 
   claim if succeeds { result < reference.size }
   claim every place, spelling in reference.keys() {
