@@ -136,67 +136,83 @@ tolerances.
 
 **Proved**
 
-With `--agree`, what this says about the fit, the datums and the warnings is true of the frame once
-the weights of those set aside are blanked.
+The proofs cover what happens between reading the files and writing the report. **That the files are
+read correctly, and that each gap, warning and reason is printed correctly, is only tested.** So is
+the arithmetic that the rules rely on: finding the best fit and the mirrored one, whether a fit is
+unique, how near the datums are to a line or a plane, and the magnification. The proofs are about
+runs that finish. None says that the program can't crash.
 
-- The fit never stretches or mirrors. Its rotation keeps the axes at unit length, at right angles
-  and right-handed, to within 1e-13. With coordinates up to 10 m and a shift up to 100 m, rounding
-  included, the squared distance between two points changes by at most 0.001 mm².
-- Only datums influence the fit. If two accepted frames have the same datums in the same order, they
-  get exactly the same movement, and the same gap at each point that they share. Their other points
-  may be bent, added, left out or in any row.
-- The fit is given every datum, with just the positions and weight that were read. That it finds the
-  best movement for them is only tested.
-- Each point that was read is paired with the reference point of exactly its name, or else with the
-  only one whose name differs just in the capitals of A to Z, and it takes that spelling. Pairing
-  fails just when a point has no such match, or two have the same one. Dropping the spaces around a
-  name, and which mistake is reported, are only tested.
-- Each point gets one residual: its position after the movement, minus its reference. The remaining
-  reference points are set aside as not measured.
-- An accepted frame has at least three datums, and a fit that was found to be unique. Their leverage
-  is at least 1 mm and 1% of their length, in both files, with their weights and with equal ones. A
-  frame is only refused on one of those grounds if it fails that check. Working out the leverage,
-  the length and whether a fit is unique is only tested.
-- If the datums share a plane, or the fit leaves them all within 5 mm, a frame is only refused as a
-  mirror image if two other points are over 100 mm off. If every point is within 5 mm, it isn't
-  warned of one either. Finding whether datums share a plane is only tested.
-- However badly a frame is bent, it's only refused as a mirror image, or warned of one, if the
-  mirrored fit would cut some gap of over 5 mm to under a third.
-- A frame is refused if a unique mirrored fit puts every point within 5 mm, while the plain fit
-  leaves two that aren't datums over 100 mm off. Datums that don't share a plane are enough by
-  themselves, if it puts them all within 5 mm while the plain fit leaves one over 15 mm off, unless
-  it leaves another point over 150 mm off and three times as far as the plain fit does. That proof
-  takes the gaps to be numbers, and not NaN. Finding the mirrored fit is only tested.
-- If a unique mirrored fit puts every point within 20 mm, and the plain fit leaves two that aren't
-  datums over 200 mm off, the frame is refused. One such point gets at least a warning. With the two
-  fits exchanged, one such point rules out a refusal as a mirror image, and two rule out the warning
-  too.
-- When datums are refused as a mirror image, the two gaps kept as the reason do favor the mirror.
-  When other points cause the refusal, the count kept as the reason is of every point that favors
-  the mirror, apart from datums that share a plane.
-- Each point's magnification is taken at its reference position, from all of the datums. The points
-  that are picked for its warning are just those where it rounds to over 3.0, in the order of the
-  rows. Working out the figure, and printing the warning from those points, is only tested.
-- With `--agree`, the kept datums agree within the number, and no larger group does. Too few are
-  only said to agree if no group does. Which of the largest groups is best or second best is only
-  tested, and so are reading the number and rounding it.
-- The alignment that `--agree` reports is exactly the usual one for the same points, with some
-  weights blanked. The names that it keeps as set aside are just those points', in the order of the
-  rows. The new lines' text, and that the rest of the report is spelled as usual, is only tested.
-- `--agree` turns down over 20 datums before any refusal. With 20 or fewer, a frame that's refused
-  without it is refused with it, for the same reason. The only other refusals are that too few
-  agree, or a mirror image. That the kept datums decide the latter, and the exit code and words for
-  each refusal, are only tested.
-- Apart from the help, nothing goes to standard output unless the frame was accepted, and a run that
-  succeeds prints just that frame's report. The two files are never mixed up. Once the command line
-  is accepted, a refusal or a failure never exits with 0. An accepted frame exits with 0 if its
-  report could be written, whatever its warnings. How the report spells the gaps, and the reason for
-  a refusal, is only tested.
+Names and gaps:
 
-The proofs are about runs that finish. None says that the program can't crash.
+- Each measured point is paired with the reference point of exactly its name, or else with the only
+  one whose name differs just in the capitals of A to Z. It takes the reference's spelling.
+- Pairing fails just when a point has no such match, or two have the same one.
+- The reference points that are left over are just the ones that count as not measured.
+- Each measured point gets one gap: its position after the fit, minus its reference.
 
-**Checked on every run:** the ranges of the numbers in the files, and that the quaternion which the
-rotation is built from has unit length.
+The fit:
+
+- It never stretches or mirrors the frame. With coordinates up to 10 m and a shift up to 100 m,
+  rounding changes the squared distance between two points by at most 0.001 mm².
+- It's given every datum, with the positions and weight that were read.
+- Only datums influence it. Bending, adding, dropping or reordering other points never changes the
+  fit, or the gap at a point that you left alone, though it can get the frame refused.
+- An accepted frame has at least three datums, which aren't near a line and have a unique fit. A
+  frame is only refused on one of those grounds if it fails that check. NOTES.md says what's near.
+- The warning about weak datums picks just the points whose magnification rounds to over 3.0, in the
+  order of the rows. Each is taken at the point's reference position, from all of the datums.
+
+Mirror images are judged by fitting the datums a second time, with an axis reversed. That's the
+mirrored fit, and the usual one is the plain fit. These rules limit false alarms:
+
+- A frame is only refused as a mirror image, or warned of one, if the mirrored fit would cut some
+  gap of over 5 mm to under a third. So a frame with every point within 5 mm never is.
+- If the datums share a plane, or are all within 5 mm, the frame is only refused as a mirror image
+  if two other points are over 100 mm off.
+- If every point is within 20 mm, and the mirrored fit would leave one that isn't a datum over
+  200 mm off, the frame isn't refused as a mirror image. With two such points, it isn't warned of
+  one either.
+- If a refusal quotes a datum's two gaps, they do favor the mirror. If it gives a count, that's of
+  every point that favors the mirror, apart from datums that share a plane.
+
+These rules say when a mirror image is caught, provided that the mirrored fit is unique:
+
+- The frame is refused if the mirrored fit puts every point within 5 mm, while the plain fit leaves
+  two that aren't datums over 100 mm off.
+- It's also refused if the mirrored fit puts every point within 20 mm, while the plain fit leaves
+  two that aren't datums over 200 mm off. With just one, it gets at least a warning.
+- If the datums don't share a plane, it's refused if the mirrored fit puts them all within 5 mm,
+  while the plain fit leaves one over 15 mm off. The exception is when the mirrored fit leaves
+  another point over 150 mm off, and over three times as far as the plain fit does. This proof
+  assumes that each datum's gap could be worked out as a number.
+
+**So with flat datums and over 20 mm of damage, catching a backward axis is only tested.** It can be
+missed, with no warning, if sound datums share a plane and some points are bent by over 100 mm. If a
+part that looks sound is reported far off, check your axes.
+
+With `--agree`:
+
+- The kept datums agree within your number, and no larger group does. Too few are only said to agree
+  if no group does. Which of the largest groups is best or second best is only tested, and so are
+  reading your number and rounding it.
+- The fit, the gaps and the magnifications are just what you'd get by blanking the weights of the
+  datums that are set aside. So the rules about the fit are then about the kept datums.
+- Just the datums whose weights were blanked are listed as set aside, in the order of the rows.
+- Over 20 datums are turned down before any refusal. With 20 or fewer, a frame that's refused
+  without the option is refused with it, for the same reason.
+- Any other refusal is because too few agree, or for a mirror image. That the kept datums really
+  show that mirror image is only tested, so the limits on false refusals above aren't proved for it.
+
+The command:
+
+- Apart from the help, nothing goes to standard output unless the frame was accepted. A run that
+  succeeds prints just that frame's report, and the two files are never mixed up.
+- An accepted frame exits with 0 if its report could be written, whatever its warnings. Once the
+  command line is accepted, no refusal or failure exits with 0. Which code it gets is only tested.
+
+**Checked on every run:** the ranges of the numbers in the files, and that the four numbers which
+the rotation is built from (its quaternion) have unit length. The rule that the fit never stretches
+relies on that check.
 
 **Only tested**
 
@@ -210,7 +226,7 @@ rotation is built from has unit length.
 - Mirror images that are less plain than those above. Each tolerance in NOTES.md for them is tried
   from both sides.
 - That a sound datum well off the plane of the others shows damage to be real, and not mirrored.
-- Reading the files, the report's text and warnings, the examples above, and scans of 200,000
-  points.
+- Reading the files, dropping the spaces around a name, and which mistake is reported first.
+- The report's text and warnings, the examples above, and scans of 200,000 points.
 - The whole answer with `--agree`, against a slow model's choice of datums with their weights blanked
   by hand. Its longest search, of 20 datums among 1,000 other points, takes about a second.
