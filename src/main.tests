@@ -1242,3 +1242,42 @@ test "the help says how names are matched" with scenarios {
     expect run_command("--help").stdout.contains("whatever their capitals")
   })
 }
+
+// The tests from here on are of datums that could hide a bend.
+
+test "a bent datum that the others can't check is named" with scenarios {
+  intended = """
+    name,x,y,z
+    fl,0,-450,0
+    fr,0,450,0
+    rl,1800,-500,0
+    rr,1800,500,0
+    hump,900,0,5
+    tower_L,-600,-550,620
+    """
+  measured = """
+    name,x,y,z,weight
+    fl,0,-450,-40,1
+    fr,0,450,0,1
+    rl,1800,-500,0,1
+    hump,900,0,5,1
+    rr,1800,500,0,
+    tower_L,-600,-550,620,
+    """
+  expect_report(measured, intended, """
+    Point    Datum weight      dx      dy      dz  Overall
+    fl                  1   -0.43   -0.60   -0.02     0.74
+    fr                  1   +0.19   +0.29   +0.39     0.52
+    rl                  1   +0.03   -0.02   +0.36     0.37
+    hump                1   +0.22   +0.33   -0.73     0.83
+    rr                  -   -0.31   -0.98  -43.57    43.58
+    tower_L             -  +15.08  +28.90  +57.48    66.08
+
+    Gaps are in mm: measured minus reference, along the reference's axes.
+    Fit: turned 2.85 degrees, then shifted (+0.34, +0.72, +20.16) mm.
+    Largest gap: 66.08 mm, at tower_L.
+    Warning: the datums could hide a bend at fl.
+    Sound points would then look bent instead. Add more sound datums, spread widely.
+
+    """)
+}
