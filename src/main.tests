@@ -5,7 +5,7 @@ import server/scenarios { CommandResult, run_command, start_command, write_file 
 import ./choosing { crashed_datums, modeled_choices, random_tolerance }
 import ./fit
 import ./movement { Vector }
-import ./nudge { nudged_magnifications }
+import ./nudge { least_share_shown, nudged_magnifications }
 import ./samples { floor, random_pose, random_vector, random_weight, towers, triangle }
 import ./survey { Point }
 
@@ -945,6 +945,16 @@ fn crashed_frame(edit rng: random.Rng) -> List<Point> {
   points
 }
 
+// It's in another order, and has a point that wasn't measured.
+fn reference_file(points: [Point]) -> Text {
+  var file = "name,x,y,z\nskipped,0,0,0\n"
+  for Point { name, reference: at, .. } in points.reversed() {
+    file.add("{name},{at.x},{at.y},{at.z}\n")
+  }
+
+  file
+}
+
 fn measured_file(points: [Point], blanked: [Text]) -> Text {
   var file = "name,x,y,z,weight\n"
   for Point { name, measured: at, weight, .. } in points {
@@ -981,14 +991,10 @@ fn answer_by_hand(points: [Point], tolerance: F64) -> CommandResult {
 }
 
 test "the answer is what blanking the model's choice by hand gives" (seed: u64) with scenarios {
-  var rng = random.new(seed), intended = "name,x,y,z\nskipped,0,0,0\n"
+  var rng = random.new(seed)
   (points, tolerance) = (crashed_frame(edit rng), random_tolerance(edit rng))
-  for Point { name, reference: at, .. } in points.reversed() {
-    intended.add("{name},{at.x},{at.y},{at.z}\n")
-  }
-
   with_tool(() => {
-    write_file("ref.csv", intended)
+    write_file("ref.csv", reference_file(points))
     expect gauge_agreeing("{tolerance}", measured_file(points, []))
       == answer_by_hand(points, tolerance)
   })
@@ -1280,4 +1286,32 @@ test "a bent datum that the others can't check is named" with scenarios {
     Sound points would then look bent instead. Add more sound datums, spread widely.
 
     """)
+}
+
+fn hidden_bend_warning(names: Str) -> Text {
+  """
+    Warning: the datums could hide a bend at {names}.
+    Sound points would then look bent instead. Add more sound datums, spread widely.
+
+    """
+}
+
+test "the report names just the datums whose own rows could show under 5% of a bend" (seed: u64)
+    with scenarios {
+  var rng = random.new(seed), listed = List<Text>()
+  points = frame_of_any_width(edit rng)
+  datums = points.filter(point => point.weight is not none)
+  positions = datums.map(datum => datum.reference)
+  for i, datum in datums {
+    if least_share_shown(positions, i) < 0.05 { listed.push(datum.name) }
+  }
+
+  expect datums.size > 3 or listed.size == 3
+  with_tool(() => {
+    write_file("ref.csv", reference_file(points))
+    printed = gauge(measured_file(points, []))
+    expect printed.exit_code == 0
+    expect printed.stdout.count("hide a bend") == min(listed.size, 1)
+    expect listed.is_empty() or printed.stdout.contains(hidden_bend_warning(listed.join(", ")))
+  })
 }
