@@ -22,11 +22,14 @@
 9. With `--agree`, the datums that are kept agree within my number, and no larger group does. So if
    they all agree, none is set aside.
 10. Apart from its new lines, a report with `--agree` is exactly what I'd get by blanking the weights
-    of the datums that it names as set aside. So rules 2, 3 and 7 are then about the kept datums.
+    of the datums that it names as set aside. So rules 2, 3, 7 and 14 are then about the kept datums.
 11. `--agree` never gives me numbers for files that are refused without it.
 12. A report is exactly what I'd get by retyping each measured name as that report spells it.
 13. Names that differ in more than their capitals, or the spaces around them, are never matched.
     Only A to Z count as capitals.
+14. If a very small bend in a datum, in some direction, would show in its own row at under 5% of its
+    size, the report names that datum, and it names no other in that warning. That's judged from the
+    datums' reference positions, as if their weights were equal.
 
 ## Other rules
 
@@ -74,6 +77,8 @@
   it fits. Warnings end the report, and the exit code stays 0.
 - A magnification is rounded to one decimal before it's compared with 3.0. Its warning comes after
   any others, and lists the points in the order of the rows.
+- The warning about a hidden bend comes just before that one, and lists the datums in the order of
+  the rows. A share within 1e-9 of 5% counts as exactly 5%, and gets no warning.
 - The table is as wide as its longest name needs, however long that is.
 - The number after `--agree` has to be from 0.01 to 100 before it's rounded to two decimals. A half
   rounds up, so 1.005 means 1.01.

@@ -90,6 +90,20 @@ refused without the option is refused with it, and so are kept datums that show 
 **The measurements can't always show which datums are sound.** Bent datums that moved together can
 outnumber the sound ones, and three datums can hardly check one another, so six or more are best.
 
+## Hidden bends
+
+The fit follows a bent datum, and only the other datums hold it back. If they lie near one line, it
+can tilt about that line until the bent datum looks sound, and sound points look bent. So the report
+names each datum where a very small bend, in some direction, would show in its own row at under 5% of
+its size:
+
+    Warning: the datums could hide a bend at fl.
+    Sound points would then look bent instead. Add more sound datums, spread widely.
+
+With three datums, that's always all three. With `--agree`, only the kept datums count. The warning
+goes by the datums' reference positions, so it doesn't say whether one is bent. It also takes their
+weights as equal, so **a datum that far outweighs the others can hide a bend with no warning.**
+
 ## Weak datums
 
 Datums that are close together, or all along one side, hold the frame loosely. A small error in one
@@ -139,8 +153,8 @@ tolerances.
 The proofs cover what happens between reading the files and writing the report. **That the files are
 read correctly, and that each gap, warning and reason is printed correctly, is only tested.** So is
 the arithmetic that the rules rely on: finding the best fit and the mirrored one, whether a fit is
-unique, how near the datums are to a line or a plane, and the magnification. The proofs are about
-runs that finish. None says that the program can't crash.
+unique, how near the datums are to a line or a plane, the magnification, and whether a datum could
+hide a bend. The proofs are about runs that finish. None says that the program can't crash.
 
 Names and gaps:
 
@@ -161,6 +175,7 @@ The fit:
   frame is only refused on one of those grounds if it fails that check. NOTES.md says what's near.
 - The warning about weak datums picks just the points whose magnification rounds to over 3.0, in the
   order of the rows. Each is taken at the point's reference position, from all of the datums.
+- Every datum is checked for a hidden bend, at its reference position, and no other point is.
 
 Mirror images are judged by fitting the datums a second time, with an axis reversed. That's the
 mirrored fit, and the usual one is the plain fit. These rules limit false alarms:
@@ -220,6 +235,8 @@ relies on that check.
   and so are the reported gaps, with weights from 1e-9 to 1e9.
 - That the magnification is right. It's compared with how far small errors move the real fit, and
   with answers worked out by hand for extreme weights.
+- Which datums could hide a bend. That's compared with how much of a small bend the real fit shows,
+  and with a layout that shows exactly 5%.
 - That the order of the datums changes only the rounding.
 - That datums scattered about a line are refused at any size, and that good datums are accepted,
   flat or not.

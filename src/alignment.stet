@@ -1,5 +1,6 @@
 // Decides whether the datums can be trusted to place the frame, and finds each point's residual.
 import ./fit { Datum }
+import ./hiding
 import ./line { Shape }
 import ./mirror
 import ./movement { Movement, Vector }
@@ -9,7 +10,8 @@ import ./wobble
 
 // `gap` runs from where the point should be to where it is, along the reference's axes.
 // `magnification` is how many times the fit magnifies errors in the datums there.
-pub data Residual { point: Point, gap: Vector, magnification: F64 }
+// `could_hide_bend` marks a datum whose gap might show hardly any of a bend in it.
+pub data Residual { point: Point, gap: Vector, magnification: F64, could_hide_bend: Bool }
 
 // A gap's length is rounded as it's printed, so that hidden digits decide nothing.
 pub fn overall(gap: Vector) -> F64 { gap.length().round_to(2) }
@@ -49,6 +51,15 @@ pub fn align(points: [Point]) -> Alignment {
         result.residuals[i].magnification,
         wobble.of_datums(datums_of(points)).magnification_at(points[i].reference),
       )
+    }
+  }
+
+  // Every datum is checked for a hidden bend in the same way, and no other point is.
+  claim if succeeds {
+    every i in 0..points.size {
+      result.residuals[i].could_hide_bend
+        == (points[i].weight is not none
+          and hiding.hold_of(datums_of(points)).could_hide_bend_at(points[i].reference))
     }
   }
 
@@ -128,10 +139,12 @@ pub fn align(points: [Point]) -> Alignment {
 
   movement = found.movement
   fit_wobble = wobble.of_datums(datums)
+  hold = hiding.hold_of(datums)
   residuals = points.map(point => Residual {
     point,
     gap: movement.apply(point.measured) - point.reference,
     magnification: fit_wobble.magnification_at(point.reference),
+    could_hide_bend: point.weight is not none and hold.could_hide_bend_at(point.reference),
   })
 
   Alignment { movement, residuals, may_be_mirrored }

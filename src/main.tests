@@ -27,6 +27,9 @@ const bent = """
   tower right,-446,-397,932,
   """
 
+// Any three datums get this, so it ends each report on that frame.
+const three_datums_warning = hidden_bend_warning("front left, front right, rear left")
+
 fn with_tool(scene: fn()) {
   scenarios.run(main, autostart: false, files: [("bent.csv", bent), ("ref.csv", reference)], scene)
 }
@@ -52,6 +55,8 @@ test "reports each gap along the reference's axes" with scenarios {
     Fit: turned 90.00 degrees, then shifted (-200.00, +100.00, -300.00) mm.
     Largest gap: 13.00 mm, at tower right.
     Not measured: tower left.
+    Warning: the datums could hide a bend at front left, front right, rear left.
+    Sound points would then look bent instead. Add more sound datums, spread widely.
 
     """
   with_tool(() => {
@@ -141,13 +146,13 @@ test "each example prints just the report that README.md shows" with scenarios {
 test "a datum that's over 3 mm off gets a warning" with scenarios {
   // The front datums are too far apart, and share the excess.
   with_tool(() => {
-    expect not gauge(bent.replace("550,", "553,").replace("-350,", "-353,")).stdout
-      .contains("Warning")
+    expect gauge(bent.replace("550,", "553,").replace("-350,", "-353,")).stdout
+      .ends_with("Not measured: tower left.\n{three_datums_warning}")
     warned = gauge(bent.replace("550,", "553.1,").replace("-350,", "-353.1,"))
     expect warned.exit_code == 0 and warned.stdout.ends_with("""
       Warning: datum front left is 3.10 mm off, so the fit may be skewed.
       Check the datums for damage or swapped names, and that both files are in mm.
-
+      {three_datums_warning}
       """)
   })
 }
@@ -196,6 +201,8 @@ test "datums along one side get a warning at the points far from them" with scen
     Gaps are in mm: measured minus reference, along the reference's axes.
     Fit: turned 0.56 degrees, then shifted (-0.04, -0.08, +4.34) mm.
     Largest gap: 11.30 mm, at tower_R.
+    Warning: the datums could hide a bend at floorF_L, floorM_L, floorR_L.
+    Sound points would then look bent instead. Add more sound datums, spread widely.
     Warning: the datums magnify measuring errors at floorR_R (14.9 times), tower_L (9.4 times), tower_R (17.3 times).
     Before trusting those gaps, add a sound datum near them, or well to one side of the others.
 
@@ -216,6 +223,8 @@ test "a datum on the other side ends that warning" with scenarios {
     Gaps are in mm: measured minus reference, along the reference's axes.
     Fit: turned 0.01 degrees, then shifted (0.00, 0.00, -0.08) mm.
     Largest gap: 0.32 mm, at floorM_L.
+    Warning: the datums could hide a bend at floorR_R.
+    Sound points would then look bent instead. Add more sound datums, spread widely.
 
     """)
 }
@@ -244,6 +253,8 @@ test "that warning follows the rows, includes datums and skips what wasn't measu
     Not measured: tower_L, sub_L.
     Warning: datum floorR_R is 4.14 mm off, so the fit may be skewed.
     Check the datums for damage or swapped names, and that both files are in mm.
+    Warning: the datums could hide a bend at floorR_R.
+    Sound points would then look bent instead. Add more sound datums, spread widely.
     Warning: the datums magnify measuring errors at tower_R (7.6 times), floorR_R (6.4 times).
     Before trusting those gaps, add a sound datum near them, or well to one side of the others.
 
@@ -275,6 +286,8 @@ test "a slim triangle that passes the line check gets that warning" with scenari
     Gaps are in mm: measured minus reference, along the reference's axes.
     Fit: turned 7.77 degrees, then shifted (0.00, -0.01, 0.00) mm.
     Largest gap: 135.42 mm, at p.
+    Warning: the datums could hide a bend at a, b, c.
+    Sound points would then look bent instead. Add more sound datums, spread widely.
     Warning: the datums magnify measuring errors at p (321.3 times).
     Before trusting those gaps, add a sound datum near them, or well to one side of the others.
 
@@ -490,7 +503,7 @@ test "with flat datums, one mirrored point gets a warning and two get a refusal"
     expect warned.exit_code == 0 and warned.stdout.ends_with("""
       Warning: the datums can't rule out a mirror image, and one would explain some of these gaps.
       Check whether an axis was recorded backward, two axes were swapped, or left and right were.
-
+      {three_datums_warning}
       """)
     expect gauge("{backward}\ntower left,650,-400,-320,") == failure(1, """
       the measurements are a mirror image of the reference, which no turn or shift can undo.
@@ -715,6 +728,8 @@ test "a datum agrees if its printed gap is at most the number" with scenarios {
     Largest gap: 2.28 mm, at floorR_L.
     Datums: 3 of 4 agree within 1.56 mm. Set aside: floorR_L.
     Warning: it's unclear which datums are bent. Setting aside floorF_R instead would also work.
+    Warning: the datums could hide a bend at floorF_L, floorF_R, floorR_R.
+    Sound points would then look bent instead. Add more sound datums, spread widely.
 
     """)
 }
@@ -749,6 +764,8 @@ test "in a tie the earliest rows are kept, with a warning" with scenarios {
     Largest gap: 3.00 mm, at C.
     Datums: 3 of 4 agree within 0.50 mm. Set aside: C.
     Warning: it's unclear which datums are bent. Setting aside A instead would also work.
+    Warning: the datums could hide a bend at D, B, A.
+    Sound points would then look bent instead. Add more sound datums, spread widely.
 
     """)
 }
@@ -785,6 +802,8 @@ test "a majority goes by count, and the old warnings come from the kept datums" 
     Fit: turned 2.86 degrees, then shifted (-1538.21, -723.61, -410.24) mm.
     Largest gap: 22.59 mm, at floorF_R.
     Datums: 3 of 5 agree within 2.00 mm. Set aside: floorF_R, floorR_R.
+    Warning: the datums could hide a bend at floorF_L, floorM_L, floorR_L.
+    Sound points would then look bent instead. Add more sound datums, spread widely.
     Warning: the datums magnify measuring errors at floorF_R (13.4 times), floorR_R (14.9 times), tower_R (17.3 times).
     Before trusting those gaps, add a sound datum near them, or well to one side of the others.
 
@@ -868,8 +887,9 @@ test "the number is rounded to two decimals, and a half goes up" with scenarios 
     ("99.999", "100.00"),
   )
   with_tool(() => {
-    expect gauge_agreeing(typed, bent).stdout
-      .ends_with("Not measured: tower left.\nDatums: 3 of 3 agree within {shown} mm.\n")
+    expect gauge_agreeing(typed, bent).stdout.ends_with(
+      "Not measured: tower left.\nDatums: 3 of 3 agree within {shown} mm.\n{three_datums_warning}"
+    )
   })
 }
 
@@ -1138,6 +1158,8 @@ test "the datums that are set aside are spelled as in the reference" with scenar
     Largest gap: 9.36 mm, at floorF_R.
     Datums: 3 of 4 agree within 1.50 mm. Set aside: floorF_R.
     Warning: it's unclear which datums are bent. Setting aside floorR_R instead would also work.
+    Warning: the datums could hide a bend at floorF_L, floorR_L, floorR_R.
+    Sound points would then look bent instead. Add more sound datums, spread widely.
 
     """)
 }

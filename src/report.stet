@@ -72,6 +72,13 @@ fn warnings(alignment: Alignment) -> List<Text> {
     lines.push(mirror_advice)
   }
 
+  unchecked = alignment.residuals.filter(residual => residual.could_hide_bend)
+  if not unchecked.is_empty() {
+    names = unchecked.map(residual => residual.point.name)
+    lines.push("Warning: the datums could hide a bend at {names.join(", ")}.")
+    lines.push("Sound points would then look bent instead. Add more sound datums, spread widely.")
+  }
+
   magnified = in_doubt(alignment.residuals)
   if not magnified.is_empty() {
     places =

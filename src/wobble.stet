@@ -17,7 +17,7 @@ pub type Wobble {
   turn_products: [Vector; 3] = [Vector.zero(); 3],  // Row i sums the turn times its component i.
 }
 
-const unit_errors: [Vector; 3] = [vec3(1.0, 0.0, 0.0), vec3(0.0, 1.0, 0.0), vec3(0.0, 0.0, 1.0)]
+pub const unit_errors: [Vector; 3] = [vec3(1.0, 0.0, 0.0), vec3(0.0, 1.0, 0.0), vec3(0.0, 0.0, 1.0)]
 
 // The datums have to fix the rotation. Only their reference positions and weights are used.
 pub fn of_datums(datums: [Datum]) -> Wobble {
@@ -56,9 +56,9 @@ pub fn Wobble.magnification_at(self, reference: Vector) -> F64 {
 }
 
 // A torque about one of these turns the fit about that axis alone, by torque / stiffness.
-data Axis { direction: Vector, stiffness: F64 }
+pub data Axis { direction: Vector, stiffness: F64 }
 
-fn principal_axes(cloud: Cloud) -> List<Axis> {
+pub fn principal_axes(cloud: Cloud) -> List<Axis> {
   eigen.of_symmetric(cloud.covariance(cloud)).map(pair => {
     [x, y, z] = pair.vector
     direction = vec3(x, y, z)
@@ -68,7 +68,7 @@ fn principal_axes(cloud: Cloud) -> List<Axis> {
   })
 }
 
-fn turn_under(torque: Vector, axes: [Axis]) -> Vector {
+pub fn turn_under(torque: Vector, axes: [Axis]) -> Vector {
   var turn = Vector.zero()
   for axis in axes {
     turn += axis.direction * (torque.dot(axis.direction) / axis.stiffness)
