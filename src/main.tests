@@ -1337,3 +1337,138 @@ test "the report names just the datums whose own rows could show under 5% of a b
     expect listed.is_empty() or printed.stdout.contains(hidden_bend_warning(listed.join(", ")))
   })
 }
+
+// The tests from here on are of mirror images that damage makes hard to judge.
+
+test "a low subframe doesn't hide a backward axis" with scenarios {
+  intended = """
+    name,x,y,z
+    fl,0,-450,0
+    fr,0,450,0
+    rl,1800,-500,0
+    rr,1800,500,0
+    tower_L,-600,-550,620
+    tower_R,-600,550,620
+    sub_L,-400,-380,60
+    sub_R,-400,380,60
+    """
+  measured = """
+    name,x,y,z,weight
+    fl,0,-450,0,1
+    fr,0,450,0,1
+    rl,1800,-500,0,1
+    rr,1800,500,0,1
+    tower_L,-600,-550,-620,
+    tower_R,-600,550,-620,
+    sub_L,-400,-380,50,
+    sub_R,-400,380,50,
+    """
+  expect_report(measured, intended, """
+    Point    Datum weight    dx    dy        dz  Overall
+    fl                  1  0.00  0.00      0.00     0.00
+    fr                  1  0.00  0.00      0.00     0.00
+    rl                  1  0.00  0.00      0.00     0.00
+    rr                  1  0.00  0.00      0.00     0.00
+    tower_L             -  0.00  0.00  -1240.00  1240.00
+    tower_R             -  0.00  0.00  -1240.00  1240.00
+    sub_L               -  0.00  0.00    -10.00    10.00
+    sub_R               -  0.00  0.00    -10.00    10.00
+
+    Gaps are in mm: measured minus reference, along the reference's axes.
+    Fit: turned 0.00 degrees, then shifted (0.00, 0.00, 0.00) mm.
+    Largest gap: 1240.00 mm, at tower_L.
+    Warning: the datums can't rule out a mirror image, and one would explain some of these gaps.
+    Check whether an axis was recorded backward, two axes were swapped, or left and right were.
+
+    """)
+}
+
+test "a low subframe and a low datum don't hide a backward axis" with scenarios {
+  intended = """
+    name,x,y,z
+    fl,0,-450,0
+    fr,0,450,0
+    rl,1800,-500,0
+    rr,1800,500,0
+    hump,900,0,5
+    tower_L,-600,-550,620
+    tower_R,-600,550,620
+    pillar_L,900,-700,1000
+    pillar_R,900,700,1000
+    sub_L,-400,-380,60
+    """
+  measured = """
+    name,x,y,z,weight
+    fl,0,-450,0,1
+    fr,0,450,0,1
+    rl,1800,-500,0,1
+    rr,1800,500,0,1
+    tower_L,-600,-550,-620,
+    tower_R,-600,550,-620,
+    sub_L,-400,-380,50,
+    hump,900,0,5,1
+    pillar_L,900,-700,-1000,
+    pillar_R,900,700,-1000,
+    """
+  expect_report(measured, intended, """
+    Point     Datum weight    dx    dy        dz  Overall
+    fl                   1  0.00  0.00      0.00     0.00
+    fr                   1  0.00  0.00      0.00     0.00
+    rl                   1  0.00  0.00      0.00     0.00
+    rr                   1  0.00  0.00      0.00     0.00
+    tower_L              -  0.00  0.00  -1240.00  1240.00
+    tower_R              -  0.00  0.00  -1240.00  1240.00
+    sub_L                -  0.00  0.00    -10.00    10.00
+    hump                 1  0.00  0.00      0.00     0.00
+    pillar_L             -  0.00  0.00  -2000.00  2000.00
+    pillar_R             -  0.00  0.00  -2000.00  2000.00
+
+    Gaps are in mm: measured minus reference, along the reference's axes.
+    Fit: turned 0.00 degrees, then shifted (0.00, 0.00, 0.00) mm.
+    Largest gap: 2000.00 mm, at pillar_L.
+    Warning: the datums can't rule out a mirror image, and one would explain some of these gaps.
+    Check whether an axis was recorded backward, two axes were swapped, or left and right were.
+
+    """)
+}
+
+test "a low subframe that's properly recorded gets no mirror warning" with scenarios {
+  intended = """
+    name,x,y,z
+    fl,0,-450,0
+    fr,0,450,0
+    rl,1800,-500,0
+    rr,1800,500,0
+    tower_L,-600,-550,620
+    tower_R,-600,550,620
+    sub_L,-400,-380,60
+    sub_R,-400,380,60
+    """
+  measured = """
+    name,x,y,z,weight
+    fl,0,-450,0,1
+    fr,0,450,0,1
+    rl,1800,-500,0,1
+    rr,1800,500,0,1
+    tower_L,-600,-550,620,
+    tower_R,-600,550,620,
+    sub_L,-400,-380,-50,
+    sub_R,-400,380,-50,
+    """
+  expect_report(measured, intended, """
+    Point    Datum weight    dx    dy       dz  Overall
+    fl                  1  0.00  0.00     0.00     0.00
+    fr                  1  0.00  0.00     0.00     0.00
+    rl                  1  0.00  0.00     0.00     0.00
+    rr                  1  0.00  0.00     0.00     0.00
+    tower_L             -  0.00  0.00     0.00     0.00
+    tower_R             -  0.00  0.00     0.00     0.00
+    sub_L               -  0.00  0.00  -110.00   110.00
+    sub_R               -  0.00  0.00  -110.00   110.00
+
+    Gaps are in mm: measured minus reference, along the reference's axes.
+    Fit: turned 0.00 degrees, then shifted (0.00, 0.00, 0.00) mm.
+    Largest gap: 110.00 mm, at sub_L.
+
+    """)
+}
