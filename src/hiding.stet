@@ -2,7 +2,7 @@
 //
 // The fit shifts and turns to follow a bent datum, and only the rest of the bend shows as its gap.
 // If the other datums lie near a line, it can turn about that line and follow nearly all the way.
-import ./eigen
+import arrays
 import ./fit { Datum }
 import ./movement { Vector }
 import ./wobble { Axis, principal_axes, turn_under, unit_errors }
@@ -26,18 +26,19 @@ pub fn hold_of(datums: [Datum]) -> Hold {
 pub fn Hold.could_hide_bend_at(self, reference: Vector) -> Bool {
   offset = reference - @center
 
-  // Row i is how far the fit's turn follows a bend of 1 along axis i.
-  var followed = [[0.0; 3]; 3]
-  for i, bend in unit_errors {
-    Vector { x, y, z } = turn_under(offset.cross(bend), @axes).cross(offset)
-    followed[i] = [x, y, z]
-  }
+  // Row i is the gap that a bend of 1 along axis i leaves, less the share that has to show.
+  to_spare = arrays.map(unit_errors, bend => {
+    shift = bend / F64(@datum_count)
+    turn = turn_under(offset.cross(bend), @axes)
+    gap = bend - shift - turn.cross(offset)
+    gap - bend * (min_share_shown - rounding)
+  })
 
-  // The shift follows the same share of every bend, which leaves this much for the turn.
-  allowed = 1.0 - 1.0 / F64(@datum_count) - min_share_shown + rounding
+  not is_positive_definite(to_spare)  // Then some direction has none to spare.
+}
 
-  // The largest eigenvalue is the most that the turn follows in any direction. It's at most the
-  // trace, which is quicker to find, and clears all but a few datums in any scan.
-  followed[0][0] + followed[1][1] + followed[2][2] > allowed
-    and eigen.of_symmetric(followed)[0].value > allowed
+// Says whether every eigenvalue of a symmetric matrix is above zero, by Sylvester's criterion.
+fn is_positive_definite(rows: [Vector; 3]) -> Bool {
+  [x, y, z] = rows
+  x.x > 0.0 and x.cross(y).z > 0.0 and x.cross(y).dot(z) > 0.0
 }
