@@ -122,6 +122,15 @@ pub fn align(points: [Point]) -> Alignment {
     mirror.shown_forward(points, result.movement, mirror.mirrored_fit(datums_of(points))) <= 1
   }
 
+  // However bad the damage, a report can't keep quiet about a mirror image that fits far better.
+  claim if succeeds and not result.may_be_mirrored {
+    not mirror.mirrored_is_far_closer(
+      points,
+      result.movement,
+      mirror.mirrored_fit(datums_of(points)),
+    )
+  }
+
   datums = datums_of(points)
   if datums.size < 3 { fail Refusal.too_few_datums(datums.size) }
   if line_refusal(datums) is some(refusal) { fail refusal }

@@ -548,3 +548,22 @@ test "one of many equal mirrored fits is no evidence" {
   record_with(edit swung, slip)
   expect not align(copy points[..4] + swung).may_be_mirrored
 }
+
+// Returns a frame with sound datums and one or two sound towers, whose subframe has dropped by up
+// to 300 mm. That's often to about where its mirror image would be.
+fn dropped_subframe(edit rng: random.Rng) -> List<Point> {
+  height = 30.0 + 90.0 * rng.float()
+  subframe = List.filled_by(rng.between(1, 6), i => vec3(-400.0, 150.0 * F64(i) - 380.0, height))
+  var points = frame(floor, subframe + towers[..rng.between(1, 2)])
+  drop = height * (1.5 + rng.float())
+  for edit point in points[4..4 + subframe.size] { point.measured.z -= drop }
+  for edit point in points[..4] { point.weight = random_weight(edit rng) }
+  measure(edit points, edit rng, 1.0)
+  points
+}
+
+test "a dropped subframe never hides a backward axis that a tower shows" (seed: u64, slip: Slip) {
+  var rng = random.new(seed), points = dropped_subframe(edit rng)
+  record_with(edit points, slip)
+  expect refusal_of(points) is some(:mirrored_points(_)) or align(points).may_be_mirrored
+}

@@ -479,3 +479,12 @@ pub spec fn shown_forward(points: [Point], rigid: Movement, mirrored: Fit) -> In
     point => point.weight is none and mirrored_gap_after(mirrored.movement, point) > 200.0
   )
 }
+
+// The plain fit leaves a gap of over 200 mm, and over three times any that the mirrored fit leaves.
+pub spec fn mirrored_is_far_closer(points: [Point], rigid: Movement, mirrored: Fit) -> Bool {
+  mirrored.is_unique and any worst in points {
+    gap = gap_after(rigid, worst)
+    gap > 200.0
+      and every point in points { mirrored_gap_after(mirrored.movement, point) * 3.0 < gap }
+  }
+}
