@@ -200,10 +200,8 @@ These rules say when a mirror image is caught, provided that the mirrored fit is
   while the plain fit leaves one over 15 mm off. The exception is when the mirrored fit leaves
   another point over 150 mm off, and over three times as far as the plain fit does. This proof
   assumes that each datum's gap could be worked out as a number.
-
-**So with flat datums and over 20 mm of damage, catching a backward axis is only tested.** It can be
-missed, with no warning, if sound datums share a plane and some points are bent by over 100 mm. If a
-part that looks sound is reported far off, check your axes.
+- However bad the damage, it gets at least a warning if the plain fit's largest gap is over 200 mm,
+  and over three times the mirrored fit's.
 
 With `--agree`:
 

@@ -520,14 +520,18 @@ test "sound points or datums off the plane show that such damage is real" {
   expect not align(sagged(200.0, floor + towers[..1], [])).may_be_mirrored
 }
 
-test "a datum off the plane shows that a sag is real, up to about ten times its height" {
+test "a datum off the plane gets a sag accepted, up to about ten times its height" {
   datums = floor + [vec3(900.0, 0.0, 40.0)]  // The mirrored fit leaves this one 64 mm off.
-  expect not align(sagged(300.0, datums, [])).may_be_mirrored
+  expect not align(sagged(99.0, datums, [])).may_be_mirrored
+  expect align(sagged(each(101.0, 300.0), datums, [])).may_be_mirrored  // It's over 200 mm off.
   expect align(sagged(340.0, datums, [])) fails :mirrored_points(2)
 }
 
-test "no damage overrules a sound datum that's well off the plane" {
-  expect not align(sagged(5000.0, floor + towers[..1], [])).may_be_mirrored
+test "no damage gets a frame refused if a sound datum is well off the plane" {
+  expect not align(sagged(1000.0, floor + towers[..1], [])).may_be_mirrored
+
+  // The rail ends are 10 m off, and the mirrored fit would leave nothing over 2.4 m off.
+  expect align(sagged(5000.0, floor + towers[..1], [])).may_be_mirrored
 }
 
 test "a sound frame isn't called a mirror image when rounding decides both fits" (seed: u64) {

@@ -16,6 +16,9 @@ const ordinary_gap = 5.0
 // A crash can push a few points to where their mirror images would be, but hardly from this far.
 const large_gap = 100.0
 
+// A fit that leaves a gap this large is in doubt, if the other fit leaves nothing like it.
+const huge_gap = 200.0
+
 // One fit is clearly better than the other if it makes a gap this many times smaller.
 const clear_ratio = 3.0
 
@@ -59,6 +62,10 @@ pub fn verdict(points: [Point], datums: [Datum], rigid: Movement) -> Verdict {
     count == favoring_count(points, datums, rigid)
   }
 
+  claim if mirrored_is_far_closer(points, rigid, mirrored_fit(datums)) {
+    result is not :not_mirrored
+  }
+
   mirrored = mirrored_fit(datums)
   if not mirrored.is_unique { return :not_mirrored }  // An arbitrary fit is no evidence.
 
@@ -93,7 +100,25 @@ pub fn verdict(points: [Point], datums: [Datum], rigid: Movement) -> Verdict {
     in_favor_count(gaps) == favoring_count(points, datums, rigid)
   }
 
-  if share_a_plane(datums) { flat_verdict(gaps) } else { overrule(judge(gaps), gaps) }
+  voted = if share_a_plane(datums) { flat_verdict(gaps) } else { overrule(judge(gaps), gaps) }
+  heed_largest_gaps(voted, gaps)
+}
+
+// Heavy damage can win the vote for a fit that leaves a sound point a meter off. So if the other
+// fit is far closer, the verdict is only a warning.
+fn heed_largest_gaps(voted: Verdict, gaps: [Gaps]) -> Verdict {
+  if voted is :not_mirrored and largest_gaps_favor_mirror(gaps) { :doubtful } else { voted }
+}
+
+// Compares the largest gap that each fit leaves, which may be at different points.
+fn largest_gaps_favor_mirror(gaps: [Gaps]) -> Bool {
+  claim result == any worst in gaps {
+    worst.rigid > 200.0 and every gap in gaps { gap.mirrored * 3.0 < worst.rigid }
+  }
+
+  var needed = huge_gap
+  for gap in gaps { needed = max(needed, gap.mirrored * clear_ratio) }
+  gaps.any(gap => gap.rigid > needed)
 }
 
 fn flat_verdict(gaps: [Gaps]) -> Verdict {

@@ -140,3 +140,22 @@ test overruled {
   :shown_by_other_points(7), 0, 2 => :not_mirrored
   :shown_by_other_points(7), 1, 9 => :shown_by_other_points(7)
 }
+
+// The two fits leave their largest gaps at different points, one of them a datum.
+fn heeded(voted: Verdict, largest_rigid: F64, largest_mirrored: F64) -> Verdict {
+  heed_largest_gaps(
+    voted,
+    flat + [datum(largest_rigid, 0.0)] + others(1, 0.0, largest_mirrored) + flat,
+  )
+}
+
+// A fit is in doubt if its largest gap is over 200 mm, and over three times the other fit's.
+test heeded {
+  :not_mirrored, 200.01, 1.0            => :doubtful
+  :not_mirrored, 200.0, 1.0             => :not_mirrored
+  :not_mirrored, 330.01, 110.0          => :doubtful
+  :not_mirrored, 330.0, 110.0           => :not_mirrored
+  :not_mirrored, 1.0, 900.0             => :not_mirrored
+  :doubtful, 900.0, 1.0                 => :doubtful
+  :shown_by_other_points(2), 900.0, 1.0 => :shown_by_other_points(2)
+}
