@@ -1472,3 +1472,52 @@ test "a low subframe that's properly recorded gets no mirror warning" with scena
 
     """)
 }
+
+test "a low subframe doesn't get a properly recorded frame refused" with scenarios {
+  intended = """
+    name,x,y,z
+    fl,0,-450,0
+    fr,0,450,0
+    rl,1800,-500,0
+    rr,1800,500,0
+    tower_L,-600,-550,620
+    sub_L,-400,-380,60
+    sub_R,-400,380,60
+    sub_M,-400,0,60
+    """
+  measured = """
+    name,x,y,z,weight
+    fl,0,-450,0,1
+    fr,0,450,0,1
+    rl,1800,-500,0,1
+    rr,1800,500,0,1
+    tower_L,-595,-550,620,1
+    sub_L,-400,-380,-50,
+    sub_R,-400,380,-50,
+    sub_M,-400,0,-50,
+    """
+  expected = """
+    Point    Datum weight     dx    dy       dz  Overall
+    fl                  1   0.00  0.00     0.00     0.00
+    fr                  1   0.00  0.00     0.00     0.00
+    rl                  1   0.00  0.00     0.00     0.00
+    rr                  1   0.00  0.00     0.00     0.00
+    tower_L             -  +5.00  0.00     0.00     5.00
+    sub_L               -   0.00  0.00  -110.00   110.00
+    sub_R               -   0.00  0.00  -110.00   110.00
+    sub_M               -   0.00  0.00  -110.00   110.00
+
+    Gaps are in mm: measured minus reference, along the reference's axes.
+    Fit: turned 0.00 degrees, then shifted (0.00, 0.00, 0.00) mm.
+    Largest gap: 110.00 mm, at sub_L.
+    Datums: 4 of 5 agree within 1.50 mm. Set aside: tower_L.
+    Warning: the datums can't rule out a mirror image, and one would explain some of these gaps.
+    Check whether an axis was recorded backward, two axes were swapped, or left and right were.
+
+    """
+  expect_agreed("1.5", measured, intended, expected)
+
+  // It's the same with the tower's weight blanked by hand.
+  choice = "Datums: 4 of 5 agree within 1.50 mm. Set aside: tower_L.\n"
+  expect_report(measured.replace("620,1", "620,"), intended, expected.replace(choice, ""))
+}
