@@ -131,6 +131,12 @@ pub fn align(points: [Point]) -> Alignment {
     )
   }
 
+  // And no frame is refused as a mirror image if that would fit far worse.
+  claim if fails :mirrored_datums(_) | :mirrored_points(_) {
+    rigid = fit.best(datums_of(points)).movement
+    not mirror.rigid_is_far_closer(points, rigid, mirror.mirrored_fit(datums_of(points)))
+  }
+
   datums = datums_of(points)
   if datums.size < 3 { fail Refusal.too_few_datums(datums.size) }
   if line_refusal(datums) is some(refusal) { fail refusal }

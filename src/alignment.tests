@@ -571,3 +571,8 @@ test "a dropped subframe never hides a backward axis that a tower shows" (seed: 
   record_with(edit points, slip)
   expect refusal_of(points) is some(:mirrored_points(_)) or align(points).may_be_mirrored
 }
+
+test "a dropped subframe never gets a frame refused whose tower is in place" (seed: u64) {
+  var rng = random.new(seed)
+  expect refusal_of(dropped_subframe(edit rng)) is none
+}

@@ -513,3 +513,11 @@ pub spec fn mirrored_is_far_closer(points: [Point], rigid: Movement, mirrored: F
       and every point in points { mirrored_gap_after(mirrored.movement, point) * 3.0 < gap }
   }
 }
+
+// This is the same, with the two fits exchanged.
+pub spec fn rigid_is_far_closer(points: [Point], rigid: Movement, mirrored: Fit) -> Bool {
+  any worst in points {
+    gap = mirrored_gap_after(mirrored.movement, worst)
+    gap > 200.0 and every point in points { gap_after(rigid, point) * 3.0 < gap }
+  }
+}
