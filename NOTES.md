@@ -32,6 +32,8 @@
     datums' reference positions, as if their weights were equal.
 15. If the plain fit's largest gap is over 200 mm, and over three times that of a unique mirrored fit,
     I get no report without the mirror warning.
+16. If the mirrored fit's largest gap is over 200 mm, and over three times the plain fit's, the frame
+    isn't refused as a mirror image.
 
 ## Other rules
 
@@ -70,8 +72,9 @@
   100 mm, while each point that favors the other fit has at most 100 mm, and under a tenth as much.
   One decisive point that disagrees with the rules above turns their refusal or their silence into
   a warning. Two settle it, either way. Datums that share a plane take no part in this.
-- Rule 15 has the last word on all of those. It takes each fit's largest gap at any measured point,
-  datum or not, before rounding.
+- Rules 15 and 16 have the last word on all of those. They take each fit's largest gap at any
+  measured point, datum or not, before rounding. A refusal that rule 16 lifts becomes the mirror
+  warning, unless the frame is refused on another ground.
 - A refusal that other points cause says how many points favor the mirror, decisive or not. Datums
   that share a plane aren't counted.
 - If many mirrored fits are equally good, none of them counts as evidence.

@@ -135,16 +135,40 @@ It explains the problem on standard error, prints no gaps, and exits with 1 if:
   that a datum is far off.
 - With `--agree`, too few datums agree.
 
-Datums that share a plane, to within 2.5 mm, are accepted. They can't show a mirror image by
-themselves, so measure some points well off that plane too.
-
-A badly bent datum can hide a mirror image, or get a properly recorded frame refused as one. The
-files alone can't always settle which it is. If you doubt a datum, take its weight off and run the
-command again. `--agree` won't do that for a frame that's refused.
-
 A mistake in the command or a file exits with 2, and so does `--agree` with over 20 datums. A report
 that couldn't be written exits with 101, or with 141 if its pipe was closed. NOTES.md has the exact
 tolerances.
+
+## Mirror images
+
+Mirror images are judged by fitting the datums a second time, with an axis reversed. That's the
+mirrored fit, and the usual one is the plain fit. A clear mirror image is refused, and a doubtful one
+gets a warning:
+
+    Warning: the datums can't rule out a mirror image, and one would explain some of these gaps.
+    Check whether an axis was recorded backward, two axes were swapped, or left and right were.
+
+Damage can push points to where their mirror images would be. So the last word goes to the largest
+gap that each fit leaves at any measured point:
+
+- If the plain fit's is over 200 mm, and over three times the mirrored fit's, a report always carries
+  the warning. A mirrored fit that isn't unique is no evidence, though.
+- If the mirrored fit's is over 200 mm, and over three times the plain fit's, a refusal as a mirror
+  image becomes a report with the warning. Any other ground for refusal still applies.
+
+**The files can't always settle a mirror image,** and those rules have limits:
+
+- They do nothing if the wrong fit's largest gap is at most 200 mm, or at most three times the right
+  fit's. Damage or a badly bent datum can then hide a backward axis, with no warning, or get a
+  properly recorded frame refused. With floor datums and towers 620 mm above them, they stop helping
+  once any point is bent by about 415 mm.
+- Datums that share a plane, to within 2.5 mm, are accepted, but can't show a mirror image by
+  themselves. If all that you measure is near that plane, a backward axis can go unnoticed, and show
+  each dent the wrong way round. So measure some sound points well over 100 mm from it.
+- Real damage of over 200 mm can get the warning, even if a sound datum speaks against it.
+
+If a part that looks sound is reported far off, check your axes. If you doubt a datum, take its weight
+off and run the command again. `--agree` won't do that for a frame that's refused.
 
 ## How sure it is
 
@@ -177,8 +201,7 @@ The fit:
   order of the rows. Each is taken at the point's reference position, from all of the datums.
 - Every datum is checked for a hidden bend, at its reference position, and no other point is.
 
-Mirror images are judged by fitting the datums a second time, with an axis reversed. That's the
-mirrored fit, and the usual one is the plain fit. These rules limit false alarms:
+These rules limit false alarms about mirror images:
 
 - A frame is only refused as a mirror image, or warned of one, if the mirrored fit would cut some
   gap of over 5 mm to under a third. So a frame with every point within 5 mm never is.
@@ -187,6 +210,8 @@ mirrored fit, and the usual one is the plain fit. These rules limit false alarms
 - If every point is within 20 mm, and the mirrored fit would leave one that isn't a datum over
   200 mm off, the frame isn't refused as a mirror image. With two such points, it isn't warned of
   one either.
+- If the mirrored fit's largest gap is over 200 mm, and over three times the plain fit's, the frame
+  isn't refused as a mirror image. That a refusal which this lifts leaves a warning is only tested.
 - If a refusal quotes a datum's two gaps, they do favor the mirror. If it gives a count, that's of
   every point that favors the mirror, apart from datums that share a plane.
 

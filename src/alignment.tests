@@ -267,14 +267,15 @@ test "two axes backward are only a half turn" {
   expect align(points).residuals.all(residual => residual.gap.length() <= 1e-8)
 }
 
+const tetrahedron: List<Vector> = [
+  vec3(1.0, 1.0, 1.0),
+  vec3(1.0, -1.0, -1.0),
+  vec3(-1.0, 1.0, -1.0),
+  vec3(-1.0, -1.0, 1.0),
+]
+
 test "a mirrored regular tetrahedron is called a mirror image" {
-  corners = [
-    vec3(1.0, 1.0, 1.0),
-    vec3(1.0, -1.0, -1.0),
-    vec3(-1.0, 1.0, -1.0),
-    vec3(-1.0, -1.0, 1.0),
-  ]
-  var points = frame(corners.map(corner => corner * 500.0))
+  var points = frame(tetrahedron.map(corner => corner * 500.0))
   record_with(edit points, :y_backward)
   expect align(points) fails :mirrored_datums(_)
 }
@@ -575,4 +576,30 @@ test "a dropped subframe never hides a backward axis that a tower shows" (seed: 
 test "a dropped subframe never gets a frame refused whose tower is in place" (seed: u64) {
   var rng = random.new(seed)
   expect refusal_of(dropped_subframe(edit rng)) is none
+}
+
+test "datums that dropped to their mirror images only get a warning if a tower is in place" {
+  var points = frame(floor + [vec3(900.0, 0.0, 90.0)], towers[..1])
+  points[4].measured.z = -90.0
+  expect align(points[..5]) fails :mirrored_datums(_)
+  expect align(points).may_be_mirrored
+}
+
+test "a frame that's let off as a mirror image still needs a single fit" {
+  var points = frame(tetrahedron.map(corner => corner * 100.0))
+  record_with(edit points, :y_backward)
+
+  // These agree with whichever of the equal fits was found.
+  movement = fit.best(datums_of(points)).movement
+  for i, corner in tetrahedron {
+    measured = corner * 2000.0
+    points.push(Point {
+      name: "far {i}",
+      measured,
+      reference: movement.apply(measured),
+      weight: none,
+    })
+  }
+
+  expect align(points) fails :no_single_fit
 }

@@ -66,6 +66,8 @@ pub fn verdict(points: [Point], datums: [Datum], rigid: Movement) -> Verdict {
     result is not :not_mirrored
   }
 
+  claim if rigid_is_far_closer(points, rigid, mirrored_fit(datums)) { not is_refusal(result) }
+
   mirrored = mirrored_fit(datums)
   if not mirrored.is_unique { return :not_mirrored }  // An arbitrary fit is no evidence.
 
@@ -107,7 +109,14 @@ pub fn verdict(points: [Point], datums: [Datum], rigid: Movement) -> Verdict {
 // Heavy damage can win the vote for a fit that leaves a sound point a meter off. So if the other
 // fit is far closer, the verdict is only a warning.
 fn heed_largest_gaps(voted: Verdict, gaps: [Gaps]) -> Verdict {
-  if voted is :not_mirrored and largest_gaps_favor_mirror(gaps) { :doubtful } else { voted }
+  is_contradicted = match voted {
+    :not_mirrored => largest_gaps_favor_mirror(gaps)
+    :doubtful => false
+    :shown_by_datums(_) | :shown_by_other_points(_) =>
+      largest_gaps_favor_mirror(gaps.map(gap => gap.exchanged()))
+  }
+
+  if is_contradicted { :doubtful } else { voted }
 }
 
 // Compares the largest gap that each fit leaves, which may be at different points.

@@ -151,11 +151,15 @@ fn heeded(voted: Verdict, largest_rigid: F64, largest_mirrored: F64) -> Verdict 
 
 // A fit is in doubt if its largest gap is over 200 mm, and over three times the other fit's.
 test heeded {
-  :not_mirrored, 200.01, 1.0            => :doubtful
-  :not_mirrored, 200.0, 1.0             => :not_mirrored
-  :not_mirrored, 330.01, 110.0          => :doubtful
-  :not_mirrored, 330.0, 110.0           => :not_mirrored
-  :not_mirrored, 1.0, 900.0             => :not_mirrored
-  :doubtful, 900.0, 1.0                 => :doubtful
-  :shown_by_other_points(2), 900.0, 1.0 => :shown_by_other_points(2)
+  :not_mirrored, 200.01, 1.0               => :doubtful
+  :not_mirrored, 200.0, 1.0                => :not_mirrored
+  :not_mirrored, 330.01, 110.0             => :doubtful
+  :not_mirrored, 330.0, 110.0              => :not_mirrored
+  :not_mirrored, 1.0, 900.0                => :not_mirrored
+  :doubtful, 900.0, 1.0                    => :doubtful
+  :shown_by_other_points(2), 900.0, 1.0    => :shown_by_other_points(2)
+  :shown_by_other_points(2), 1.0, 200.01   => :doubtful
+  :shown_by_other_points(2), 1.0, 200.0    => :shown_by_other_points(2)
+  :shown_by_other_points(2), 110.0, 330.01 => :doubtful
+  :shown_by_other_points(2), 110.0, 330.0  => :shown_by_other_points(2)
 }
