@@ -1521,3 +1521,72 @@ test "a low subframe doesn't get a properly recorded frame refused" with scenari
   choice = "Datums: 4 of 5 agree within 1.50 mm. Set aside: tower_L.\n"
   expect_report(measured.replace("620,1", "620,"), intended, expected.replace(choice, ""))
 }
+
+// The tests from here on are of quotation marks.
+
+test "ditto marks that swallow a row exit with 2, in either file" with scenarios {
+  intended = """
+    name,x,y,z
+    fl,0,-450,0
+    fr,0,450,0
+    rl,1800,-500,0
+    rr,1800,500,0
+    tower_R,-600,550,620
+    sub_L,-400,-380,60
+    sub_R,-400,380,60
+    """
+  measured = """
+    name,x,y,z,weight,note
+    fl,0,-450,0,1,
+    fr,0,450,0,1,
+    rl,1800,-500,0,1,
+    rr,1800,500,0,1,
+    tower_R,-594,550,620,,bent
+    sub_L,-393,-380,60,,"
+    sub_R,-372,380,60,,"
+    """
+  message = "line 7: a quotation mark may have swallowed a row, since a cell holds a line break and three or more commas. Remove any stray marks, or put the note on one line"
+  with_tool(() => {
+    write_file("ref.csv", intended)
+    expect gauge(measured) == failure(2, "shop.csv: {message}")
+
+    write_file("ref.csv", measured.replace(",1,", ",,"))
+    expect gauge(measured.replace(`"`, "")) == failure(2, "ref.csv: {message}")
+  })
+}
+
+test "a note of several lines is accepted" with scenarios {
+  intended = """
+    name,x,y,z
+    fl,0,-450,0
+    fr,0,450,0
+    rl,1800,-500,0
+    rr,1800,500,0
+    tower_R,-600,550,620
+    sub_R,-400,380,60
+    """
+  measured = """
+    name,x,y,z,weight,note
+    fl,0,-450,0,1,
+    fr,0,450,0,1,
+    rl,1800,-500,0,1,
+    rr,1800,500,0,1,
+    tower_R,-594,550,620,,"bent, torn,
+    and rusty"
+    sub_R,-372,380,60,,
+    """
+  expect_report(measured, intended, """
+    Point    Datum weight      dx    dy    dz  Overall
+    fl                  1    0.00  0.00  0.00     0.00
+    fr                  1    0.00  0.00  0.00     0.00
+    rl                  1    0.00  0.00  0.00     0.00
+    rr                  1    0.00  0.00  0.00     0.00
+    tower_R             -   +6.00  0.00  0.00     6.00
+    sub_R               -  +28.00  0.00  0.00    28.00
+
+    Gaps are in mm: measured minus reference, along the reference's axes.
+    Fit: turned 0.00 degrees, then shifted (0.00, 0.00, 0.00) mm.
+    Largest gap: 28.00 mm, at sub_R.
+
+    """)
+}
