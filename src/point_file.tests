@@ -122,3 +122,36 @@ test "a weight in the reference is refused, and not ignored" {
     problem: :weight_in_reference,
   }
 }
+
+// Returns the lines of a file, each as its cells. It has four to seven columns, in any order.
+fn typed_rows(edit rng: random.Rng) -> List<List<Text>> {
+  var columns: List<Text> = ["name", "x", "y", "z", "weight", "note", "note"]
+  columns.truncate(rng.between(4, 7))
+  rng.shuffle(edit columns)
+  [columns] + List.filled_by(rng.between(4, 6), i => {
+    columns.map(column => if column == "name" { "p{i}" } else { "0" })
+  })
+}
+
+// This knows nothing of commas in cells. It only counts the rows that it typed. There are fewer
+// marks than lines, since marks that joined every line to another could make a good, wider file.
+test "stray quotation marks never silently cost a row" (seed: u64, kind: Kind) {
+  var rng = random.new(seed), rows = typed_rows(edit rng)
+
+  // Most go in one column, as ditto marks would.
+  usual = rng.below(rows[0].size)
+  for _ in 0..rng.between(1, 4) {
+    column = if rng.below(4) == 0 { rng.below(rows[0].size) } else { usual }
+    row = rng.below(rows.size)
+    cell = rows[row][column]
+    rows[row][column] = match rng.below(4) {
+      0 => "\"{cell}"
+      1 => "{cell}\""
+      else => "\""
+    }
+  }
+
+  text = rows.map(row => row.join(",")).join(each("\n", "\r\n"))
+  entries = parse(text, kind) catch _ { return }
+  expect entries.size == rows.size - 1
+}
