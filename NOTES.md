@@ -2,10 +2,10 @@
 
 ## Open questions about the spec
 
-- What should happen when a chart uses `A` and `a` for the two sides? The ticket on capitals doesn't
-  say. They stay two points, and an exact spelling wins, so files that worked before give the same
-  report. But a gauge that writes only capitals can't tell them apart: if it measures just `a` and
-  writes `A`, that's compared with the chart's `A`, as it always was. Should that get a warning?
+- Should a line break in a column's heading be refused? Stray quotation marks on every line of a file,
+  its header too, can join the lines in pairs with under three commas between the marks. That reads as
+  a good file with more columns and fewer rows. It's accepted, like other cells of several lines, and
+  it's the one exception to rule 17.
 
 ## Rules that must always hold
 
@@ -34,11 +34,12 @@
     I get no report without the mirror warning.
 16. If the mirrored fit's largest gap is over 200 mm, and over three times the plain fit's, the frame
     isn't refused as a mirror image.
+17. A stray quotation mark never silently costs me a row.
 
 ## Other rules
 
 - A name may appear once in each file. Within a file, names that differ in their capitals are
-  different points, since body charts often use `A` and `a` for the two sides.
+  different points, since body charts often use `A` and `a` for the two sides. That gets no warning.
 - A measured name matches the reference name that's spelled exactly like it, or else the only one
   that differs from it just in capitals. If there are several of those, the run exits with 2, even
   if other rows have taken all but one.
@@ -46,6 +47,8 @@
 - Names are matched once both files have been read, and the first row that can't be is reported.
 - Columns may be in any order and any case. Other columns and blank rows are ignored. The files have
   to be UTF-8.
+- Every cell is checked for a swallowed row, in the header too, before anything else about its row's
+  cells. A CR by itself counts as a line break there.
 - The measured file marks the datums, since which landmarks can be trusted depends on where the
   vehicle was hit. A weight above 0 in the reference is refused, which also catches files given in
   the wrong order.

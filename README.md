@@ -35,6 +35,17 @@ first, and also has `weight`:
 A weight above 0 makes the point a datum, and a larger one means more confidence. Leave it blank, or
 write 0, for a point that may be damaged.
 
+Other columns, such as notes, are ignored. Don't use `"` as a ditto mark there, since CSV reads all
+that's between two of them as one cell. If a cell in either file holds a line break and three or more
+commas, the run exits with 2. It gives the file and the line where that cell's row starts, and says
+that a quotation mark may have swallowed a row. Other notes of several lines are accepted.
+
+**Two slips can go unnoticed,** since they leave a file that looks good:
+
+- A file that's cut short in its last number, so that `180` reads as `1`.
+- A decimal comma that spills into the weight. A row that ends in `1029,7`, in place of `1029.7,`, is
+  read as a datum of weight 7. Check the weights in the report.
+
 ## How names are matched
 
 Every measured name has to match one in the reference. Capitals don't matter in either file, and nor
@@ -267,6 +278,7 @@ relies on that check.
   from both sides.
 - That a sound datum well off the plane of the others shows damage to be real, and not mirrored.
 - Reading the files, dropping the spaces around a name, and which mistake is reported first.
+- That stray quotation marks don't silently cost a row, so long as some line of the file has none.
 - The report's text and warnings, the examples above, and scans of 200,000 points.
 - The whole answer with `--agree`, against a slow model's choice of datums with their weights blanked
   by hand. Its longest search, of 20 datums among 1,000 other points, takes about a second.

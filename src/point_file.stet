@@ -14,6 +14,7 @@ pub type Kind = measured | reference
 
 pub type Problem =
   | bad_csv(csv.ErrorKind)
+  | swallowed_row
   | missing_column(Text)
   | no_name
   | repeated_name(Text)
@@ -70,11 +71,15 @@ fn read_header(edit reader: csv.Reader) -> List<Text> {
 // Skips the blank rows that spreadsheets and editors leave. Returns false at the end of the file.
 fn next_filled_row(edit reader: csv.Reader) -> Bool {
   while reader.next() {
+    if reader.row.any(cell => may_hold_a_row(cell)) { fail invalid(reader, :swallowed_row) }
     if reader.row.any(cell => not unicode.trim(cell).is_empty()) { return true }
   }
 
   false
 }
+
+// All that's between two ditto marks reads as one cell, and a row has at least three commas.
+fn may_hold_a_row(cell: Str) -> Bool { (cell.has('\n') or cell.has('\r')) and cell.count(",") >= 3 }
 
 fn invalid(reader: csv.Reader, take problem: Problem) -> Invalid {
   Invalid { line: reader.line, problem }
@@ -111,6 +116,7 @@ fn is_written_as_zero(number: Str) -> Bool {
 pub fn Problem.message(self) -> Text {
   match self {
     :bad_csv(kind) => "{kind.message()}"
+    :swallowed_row => "a quotation mark may have swallowed a row, since a cell holds a line break and three or more commas. Remove any stray marks, or put the note on one line"
     :missing_column(column) =>
       "there's no column \"{column}\". The first line has to name the columns, as in name,x,y,z"
     :no_name => "the point has no name"

@@ -155,3 +155,32 @@ test "stray quotation marks never silently cost a row" (seed: u64, kind: Kind) {
   entries = parse(text, kind) catch _ { return }
   expect entries.size == rows.size - 1
 }
+
+// Returns the line that's said to have swallowed a row, if the note's row starts on line 5.
+fn swallowing_line(note: Str) -> Size? {
+  text = "name,x,y,z,note,note\na,1,2,3,\"two\nlines\",\n\nb,1,2,3,\"a, b,\nc\",\"{note}\"\n"
+  _ = parse(text, each(Kind.all)) catch e {
+    expect e.problem == :swallowed_row
+    return e.line
+  }
+
+  none
+}
+
+// It takes a line break and three commas, all in one cell.
+test swallowing_line {
+  "a, b, c, d, e" => none
+  "a, b,\n\n\nc"  => none
+  "a, b,\nc, d"   => 5
+  ",,,\n"         => 5
+  "\r\n,,,"       => 5
+  ",\r,,"         => 5
+}
+
+test "a swallowed row is reported before what it does to the cells, even in the header" {
+  expect problem_with("a,\",2,3,\nb,1,2,3,\"") == :swallowed_row
+  expect parse("name,x,y,\"z\na,1,2,3\"\n", :reference) fails Invalid {
+    line: 1,
+    problem: :swallowed_row,
+  }
+}
