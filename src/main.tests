@@ -1522,6 +1522,41 @@ test "a low subframe doesn't get a properly recorded frame refused" with scenari
   expect_report(measured.replace("620,1", "620,"), intended, expected.replace(choice, ""))
 }
 
+test "--agree keeps a mirror warning that the kept datums wouldn't give" with scenarios {
+  intended = """
+    name,x,y,z
+    fr,0,450,0
+    rl,1800,-500,0
+    rr,1800,500,0
+    sub_L,-400,-380,60
+    sub_R,-400,380,60
+    """
+  measured = """
+    name,x,y,z,weight
+    fr,40,450,0,1
+    rl,1800,-500,0,1
+    rr,1800,500,0,1
+    sub_L,-400,-380,-60,1
+    sub_R,-400,380,-60,1
+    """
+  expect_agreed("1.5", measured, intended, """
+    Point  Datum weight      dx    dy      dz  Overall
+    fr                -  +42.62  0.00  +95.93   104.97
+    rl                1    0.00  0.00    0.00     0.00
+    rr                1    0.00  0.00    0.00     0.00
+    sub_L             1    0.00  0.00    0.00     0.00
+    sub_R             1    0.00  0.00    0.00     0.00
+
+    Gaps are in mm: measured minus reference, along the reference's axes.
+    Fit: turned 3.12 degrees, then shifted (+2.68, 0.00, +98.11) mm.
+    Largest gap: 104.97 mm, at fr.
+    Datums: 4 of 5 agree within 1.50 mm. Set aside: fr.
+    Warning: the datums can't rule out a mirror image, and one would explain some of these gaps.
+    Check whether an axis was recorded backward, two axes were swapped, or left and right were.
+
+    """)
+}
+
 // The tests from here on are of quotation marks.
 
 test "ditto marks that swallow a row exit with 2, in either file" with scenarios {
