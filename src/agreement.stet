@@ -23,6 +23,11 @@ pub fn align(points: [Point], tolerance: F64) -> Agreement {
     reason is :mirrored_datums(_) | :mirrored_points(_)
   }
 
+  // The option never costs a report its mirror warning.
+  claim if succeeds and alignment.align(points) returns usual and usual.may_be_mirrored {
+    result.alignment.may_be_mirrored
+  }
+
   // The kept datums agree, and no larger group does.
   claim if succeeds {
     agree(datums_of(reported(result)), datums_of(points).size, tolerance)
