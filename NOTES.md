@@ -2,6 +2,9 @@
 
 ## Open questions about the spec
 
+- If too few datums agree, should `--agree` mention a mirror warning that the run without it gives?
+  The ticket says that the option never hides one, but its rule is about reports. That run prints no
+  gaps, so its words are unchanged.
 - Should a line break in a column's heading be refused? Stray quotation marks on every line of a file,
   its header too, can join the lines in pairs with under three commas between the marks. That reads as
   a good file with more columns and fewer rows. It's accepted, like other cells of several lines, and
@@ -21,9 +24,11 @@
 8. That warning never changes a gap, a refusal or the exit code.
 9. With `--agree`, the datums that are kept agree within my number, and no larger group does. So if
    they all agree, none is set aside.
-10. Apart from its new lines, a report with `--agree` is exactly what I'd get by blanking the weights
-    of the datums that it names as set aside. So rules 2, 3, 7 and 14 are then about the kept datums.
-11. `--agree` never gives me numbers for files that are refused without it.
+10. Apart from its new lines, and the mirror warning of rule 11, a report with `--agree` is exactly
+    what I'd get by blanking the weights of the datums that it names as set aside. So rules 2, 3, 7
+    and 14 are then about the kept datums.
+11. `--agree` never gives me numbers for files that are refused without it, and never hides a mirror
+    warning: its report carries one if the run without it does.
 12. A report is exactly what I'd get by retyping each measured name as that report spells it.
 13. Names that differ in more than their capitals, or the spaces around them, are never matched.
     Only A to Z count as capitals.

@@ -82,8 +82,8 @@ Here both towers were marked as datums too:
     Largest gap: 27.72 mm, at rail end right.
     Datums: 5 of 6 agree within 1.50 mm. Set aside: tower right.
 
-The report is what you'd get by blanking the weights of the datums that were set aside. A group of
-datums agrees if:
+The report is what you'd get by blanking the weights of the datums that were set aside, except
+that it also keeps any mirror warning from the run without the option. A group of datums agrees if:
 
 - It has at least three, and more than half of all the datums, by count and not by weight.
 - By itself, it isn't near a line, and doesn't fit many rotations.
@@ -244,8 +244,11 @@ With `--agree`:
 - The kept datums agree within your number, and no larger group does. Too few are only said to agree
   if no group does. Which of the largest groups is best or second best is only tested, and so are
   reading your number and rounding it.
-- The fit, the gaps and the magnifications are just what you'd get by blanking the weights of the
-  datums that are set aside. So the rules about the fit are then about the kept datums.
+- The fit, the gaps, the magnifications and the datums that could hide a bend are just what you'd get
+  by blanking the weights of the datums that are set aside. So the rules about the fit are then about
+  the kept datums.
+- A report has the mirror warning just if the run without the option has it, or the run with those
+  weights blanked does. The limits on false warnings above apply to each of those runs by itself.
 - Just the datums whose weights were blanked are listed as set aside, in the order of the rows.
 - Over 20 datums are turned down before any refusal. With 20 or fewer, a frame that's refused
   without the option is refused with it, for the same reason.

@@ -56,10 +56,15 @@ pub fn align(points: [Point], tolerance: F64) -> Agreement {
     }
   }
 
-  // The answer is the usual one for the same points, with some weights blanked. It names just
-  // those.
+  // The answer is the usual one for the same points, with some weights blanked, apart from a
+  // mirror warning that's carried over. It names just the datums that were blanked.
   claim if succeeds {
-    alignment.align(reported(result)) returns usual and identical(result.alignment, usual)
+    alignment.align(reported(result)) returns usual
+      and alignment.align(points) returns unblanked
+      and identical(result.alignment, Alignment {
+        ..usual,
+        may_be_mirrored: usual.may_be_mirrored or unblanked.may_be_mirrored,
+      })
   }
 
   claim if succeeds { is_blanking_of(reported(result), points) }
@@ -75,8 +80,9 @@ pub fn align(points: [Point], tolerance: F64) -> Agreement {
   datums = datums_of(points)
   if datums.size > max_datums { fail Problem.too_many_datums(datums.size) }
 
-  // Any three datums fit their mirror image, so setting some aside could hide what's wrong.
-  _ = alignment.align(points) catch refusal { fail Problem.refused(refusal) }
+  // Any three datums fit their mirror image, so setting some aside could hide what's wrong. The
+  // whole frame's refusal stands, and so does its mirror warning.
+  whole = alignment.align(points) catch refusal { fail Problem.refused(refusal) }
 
   ranked = groups.largest_agreeing(datums, tolerance)
   best = ranked.first() else fail Problem.too_few_agree
@@ -103,7 +109,8 @@ pub fn align(points: [Point], tolerance: F64) -> Agreement {
     rival: ranked.get(1).map(second => names_blanked(points, keep_only(points, second.group))),
   }
 
-  Agreement { alignment: aligned, choice }
+  may_be_mirrored = aligned.may_be_mirrored or whole.may_be_mirrored
+  Agreement { alignment: Alignment { ..aligned, may_be_mirrored }, choice }
 }
 
 // Returns the points, with the weights blanked of the datums that aren't in the group.

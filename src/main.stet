@@ -28,7 +28,8 @@ claim never uses Stdout except [io.with_stdout, cli.read, cli.report]
 //
 // With --agree, it finds the bent datums. It keeps the largest group whose own fit leaves each
 // member within MM, and sets the rest aside, as if their weights were blank. The group needs more
-// than half of the datums, and at least three. There may be up to 20 datums.
+// than half of the datums, and at least three. There may be up to 20 datums. The report keeps any
+// mirror warning that it would have without the option.
 //
 // The measurements can't always show which datums are sound. Bent datums that moved together can
 // outnumber the sound ones, and three datums can hardly check one another, so six or more are best.

@@ -1007,7 +1007,30 @@ fn answer_by_hand(points: [Point], tolerance: F64) -> CommandResult {
   }
 
   last_note = "Not measured: skipped.\n"
-  CommandResult { stdout: blanked.stdout.replace(last_note, "{last_note}{added}\n") }
+  stdout = blanked.stdout.replace(last_note, "{last_note}{added}\n")
+  CommandResult {
+    stdout: if whole.stdout.contains(mirror_warning) {
+      with_mirror_warning(stdout)
+    } else {
+      stdout
+    },
+  }
+}
+
+const mirror_warning = """
+  Warning: the datums can't rule out a mirror image, and one would explain some of these gaps.
+  Check whether an axis was recorded backward, two axes were swapped, or left and right were.
+
+  """
+
+// Returns the report with that warning in its usual place, once.
+fn with_mirror_warning(printed: Str) -> Text {
+  if printed.contains(mirror_warning) { return printed }
+  for later in ["Warning: the datums could hide", "Warning: the datums magnify"] {
+    if printed.contains(later) { return printed.replace(later, "{mirror_warning}{later}") }
+  }
+
+  "{printed}{mirror_warning}"
 }
 
 test "the answer is what blanking the model's choice by hand gives" (seed: u64) with scenarios {
@@ -1555,6 +1578,19 @@ test "--agree keeps a mirror warning that the kept datums wouldn't give" with sc
     Check whether an axis was recorded backward, two axes were swapped, or left and right were.
 
     """)
+}
+
+test "with --agree, the mirror warning comes once and in its usual place" with scenarios {
+  // With z backward, only three corners can agree. The top gets the warning either way.
+  intended = "name,x,y,z\na,900,500,2\nb,900,-500,-2\nc,-900,-500,2\nd,-900,500,-2\ntop,0,0,600"
+  corners = "name,x,y,z,weight\na,900,500,-2,1\nb,900,-500,2,1\nc,-900,-500,-2,1\nd,-900,500,2,1"
+  with_tool(() => {
+    write_file("ref.csv", intended)
+    measured = "{corners}\ntop,0,0,-600,"
+    expect gauge(measured).stdout.ends_with(mirror_warning)
+    expect gauge_agreeing("1.5", measured).stdout
+      .ends_with("would also work.\n{mirror_warning}{hidden_bend_warning("a, b, c")}")
+  })
 }
 
 // The tests from here on are of quotation marks.
