@@ -83,6 +83,7 @@ pub fn verdict(points: [Point], datums: [Datum], rigid: Movement) -> Verdict {
       and identical(gaps[i].weight, points[i].weight)
   }
 
+  proof when_a_gap_stands_out(points, rigid, mirrored, gaps)
   prove gaps.count(gap => gap.rigid > 100.0) >= far_count(points, rigid)
   prove if datums_fit(points, rigid) {
     gaps.count(gap => gap.rigid > 100.0) == far_count(points, rigid)
@@ -109,6 +110,10 @@ pub fn verdict(points: [Point], datums: [Datum], rigid: Movement) -> Verdict {
 // Heavy damage can win the vote for a fit that leaves a sound point a meter off. So if the other
 // fit is far closer, the verdict is only a warning.
 fn heed_largest_gaps(voted: Verdict, gaps: [Gaps]) -> Verdict {
+  claim identical(result, voted) or result is :doubtful
+  claim if voted is :not_mirrored { (result is :doubtful) == rigid_gap_stands_out(gaps) }
+  claim if is_refusal(voted) { (result is :doubtful) == mirrored_gap_stands_out(gaps) }
+
   is_contradicted = match voted {
     :not_mirrored => largest_gaps_favor_mirror(gaps)
     :doubtful => false
@@ -121,12 +126,18 @@ fn heed_largest_gaps(voted: Verdict, gaps: [Gaps]) -> Verdict {
 
 // Compares the largest gap that each fit leaves, which may be at different points.
 fn largest_gaps_favor_mirror(gaps: [Gaps]) -> Bool {
-  claim result == any worst in gaps {
-    worst.rigid > 200.0 and every gap in gaps { gap.mirrored * 3.0 < worst.rigid }
-  }
+  claim result == rigid_gap_stands_out(gaps)
 
   var needed = huge_gap
-  for gap in gaps { needed = max(needed, gap.mirrored * clear_ratio) }
+  for at, gap in gaps {
+    invariant every worst in gaps {
+      (worst.rigid > needed)
+        == (worst.rigid > 200.0 and every i in 0..at { gaps[i].mirrored * 3.0 < worst.rigid })
+    }
+
+    needed = max(needed, gap.mirrored * clear_ratio)
+  }
+
   gaps.any(gap => gap.rigid > needed)
 }
 
@@ -420,6 +431,21 @@ spec fn follows_close_fit(gaps: [Gaps], found: Verdict) -> Bool {
     and (heeds_rigid or not gaps.all(gap => gap.rigid <= 20.0))
 }
 
+// One fit leaves a gap of over 200 mm, and over three times any that the other leaves.
+spec fn rigid_gap_stands_out(gaps: [Gaps]) -> Bool {
+  opaque
+  any worst in gaps {
+    worst.rigid > 200.0 and every gap in gaps { gap.mirrored * 3.0 < worst.rigid }
+  }
+}
+
+spec fn mirrored_gap_stands_out(gaps: [Gaps]) -> Bool {
+  opaque
+  any worst in gaps {
+    worst.mirrored > 200.0 and every gap in gaps { gap.rigid * 3.0 < worst.mirrored }
+  }
+}
+
 spec fn counts_all_in_favor(gaps: [Gaps], found: Verdict) -> Bool {
   :shown_by_other_points(count) = found else return true
   count == in_favor_count(gaps)
@@ -516,6 +542,7 @@ pub spec fn shown_forward(points: [Point], rigid: Movement, mirrored: Fit) -> In
 
 // The plain fit leaves a gap of over 200 mm, and over three times any that the mirrored fit leaves.
 pub spec fn mirrored_is_far_closer(points: [Point], rigid: Movement, mirrored: Fit) -> Bool {
+  opaque
   mirrored.is_unique and any worst in points {
     gap = gap_after(rigid, worst)
     gap > 200.0
@@ -525,8 +552,25 @@ pub spec fn mirrored_is_far_closer(points: [Point], rigid: Movement, mirrored: F
 
 // This is the same, with the two fits exchanged.
 pub spec fn rigid_is_far_closer(points: [Point], rigid: Movement, mirrored: Fit) -> Bool {
+  opaque
   any worst in points {
     gap = mirrored_gap_after(mirrored.movement, worst)
     gap > 200.0 and every point in points { gap_after(rigid, point) * 3.0 < gap }
+  }
+}
+
+// Says what it means for the frame if a gap stands out. It never goes against a plain mirror image.
+proof fn when_a_gap_stands_out(points: [Point], rigid: Movement, mirrored: Fit, gaps: [Gaps]) {
+  require mirrored.is_unique, gaps.size == points.size
+  require every i in 0..points.size {
+    identical(gaps[i].rigid, gap_after(rigid, points[i]))
+      and identical(gaps[i].mirrored, mirrored_gap_after(mirrored.movement, points[i]))
+  }
+
+  claim rigid_gap_stands_out(gaps) == mirrored_is_far_closer(points, rigid, mirrored)
+  claim mirrored_gap_stands_out(gaps) == rigid_is_far_closer(points, rigid, mirrored)
+  claim if rigid_gap_stands_out(gaps) { explains_a_gap(points, rigid, mirrored) }
+  claim if mirrored_gap_stands_out(gaps) {
+    not explains_frame(points, rigid, mirrored) and not explains_datums(points, rigid, mirrored)
   }
 }
