@@ -2,7 +2,6 @@
 //
 // The fit shifts and turns to follow a bent datum, and only the rest of the bend shows as its gap.
 // If the other datums lie near a line, it can turn about that line and follow nearly all the way.
-import arrays
 import ./fit { Datum }
 import ./movement { Vector }
 import ./wobble { Axis, principal_axes, turn_under, unit_errors }
@@ -27,12 +26,13 @@ pub fn Hold.could_hide_bend_at(self, reference: Vector) -> Bool {
   offset = reference - @center
 
   // Row i is the gap that a bend of 1 along axis i leaves, less the share that has to show.
-  to_spare = arrays.map(unit_errors, bend => {
+  var to_spare = [Vector.zero(); 3]
+  for i, bend in unit_errors {
     shift = bend / F64(@datum_count)
     turn = turn_under(offset.cross(bend), @axes)
     gap = bend - shift - turn.cross(offset)
-    gap - bend * (min_share_shown - rounding)
-  })
+    to_spare[i] = gap - bend * (min_share_shown - rounding)
+  }
 
   not is_positive_definite(to_spare)  // Then some direction has none to spare.
 }
