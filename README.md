@@ -239,6 +239,9 @@ These rules say when a mirror image is caught, provided that the mirrored fit is
 - However bad the damage, it gets at least a warning if the plain fit's largest gap is over 200 mm,
   and over three times the mirrored fit's.
 
+**Beyond those cases, catching a backward axis is only tested, and it can be missed.** "Mirror images"
+above gives the limits.
+
 With `--agree`:
 
 - The kept datums agree within your number, and no larger group does. Too few are only said to agree
@@ -279,7 +282,8 @@ relies on that check.
   flat or not.
 - Mirror images that are less plain than those above. Each tolerance in NOTES.md for them is tried
   from both sides.
-- That a sound datum well off the plane of the others shows damage to be real, and not mirrored.
+- That a sound datum well off the plane of the others keeps real damage from being refused as a
+  mirror image.
 - Reading the files, dropping the spaces around a name, and which mistake is reported first.
 - That stray quotation marks don't silently cost a row, so long as some line of the file has none.
 - The report's text and warnings, the examples above, and scans of 200,000 points.
