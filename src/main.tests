@@ -1661,3 +1661,205 @@ test "a note of several lines is accepted" with scenarios {
 
     """)
 }
+
+// The tests from here on are of several subjects.
+
+test "a spreadsheet's export is read, with a heading of several lines" with scenarios {
+  intended = """
+    name,x,y,z
+    "fl",0,-450,0
+    "fr",0,450,0
+    "rl",1800,-500,0
+    "rr",1800,500,0
+    "tower, left",-600,-550,620
+    """
+  rows = """
+    \u{feff}Weight,Z,"Note
+    (optional)",Name,X,Y
+    1,300,,"fl",550,200
+    1,300,,"fr",-350,200
+    ,,,,,
+    2,300,,"rl",600,2000
+    2,300,,"rr",-400,2000
+    0,932,,"tower, left",654,-397
+
+    """
+  expect_report(rows.replace("\n", "\r\n"), intended, """
+    Point        Datum weight     dx     dy      dz  Overall
+    fl                      1   0.00   0.00    0.00     0.00
+    fr                      1   0.00   0.00    0.00     0.00
+    rl                      2   0.00   0.00    0.00     0.00
+    rr                      2   0.00   0.00    0.00     0.00
+    tower, left             -  +3.00  -4.00  +12.00    13.00
+
+    Gaps are in mm: measured minus reference, along the reference's axes.
+    Fit: turned 90.00 degrees, then shifted (-200.00, +100.00, -300.00) mm.
+    Largest gap: 13.00 mm, at tower, left.
+
+    """)
+}
+
+test "A and a are different points, beside names that match in capitals" with scenarios {
+  intended = """
+    name,x,y,z
+    fl,0,-450,0
+    fr,0,450,0
+    rl,1800,-500,0
+    rr,1800,500,0
+    A,-600,-550,620
+    a,-600,550,620
+    """
+  measured = """
+    name,x,y,z,weight
+    FL,550,200,300,1
+    FR,-350,200,300,1
+    RL,600,2000,300,1
+    RR,-400,2000,300,1
+    a,-450,-394,912,
+    A,650,-400,920,
+    """
+  expect_report(measured, intended, """
+    Point  Datum weight     dx    dy     dz  Overall
+    fl                1   0.00  0.00   0.00     0.00
+    fr                1   0.00  0.00   0.00     0.00
+    rl                1   0.00  0.00   0.00     0.00
+    rr                1   0.00  0.00   0.00     0.00
+    a                 -  +6.00  0.00  -8.00    10.00
+    A                 -   0.00  0.00   0.00     0.00
+
+    Gaps are in mm: measured minus reference, along the reference's axes.
+    Fit: turned 90.00 degrees, then shifted (-200.00, +100.00, -300.00) mm.
+    Largest gap: 10.00 mm, at a.
+
+    """)
+}
+
+test "a bend that shows at exactly 5% gets no warning, with --agree 1.005" with scenarios {
+  intended = """
+    name,x,y,z
+    fl,0,-150,0
+    fr,0,150,0
+    rl,1800,-450,0
+    rr,1800,450,0
+    """
+  measured = """
+    name,x,y,z,weight
+    fl,250,200,300,1
+    fr,-50,200,300,1
+    rl,550,2000,300,1
+    rr,-350,2000,300,1
+    """
+  expect_agreed("1.005", measured, intended, """
+    Point  Datum weight    dx    dy    dz  Overall
+    fl                1  0.00  0.00  0.00     0.00
+    fr                1  0.00  0.00  0.00     0.00
+    rl                1  0.00  0.00  0.00     0.00
+    rr                1  0.00  0.00  0.00     0.00
+
+    Gaps are in mm: measured minus reference, along the reference's axes.
+    Fit: turned 90.00 degrees, then shifted (-200.00, +100.00, -300.00) mm.
+    Largest gap: 0.00 mm, at fl.
+    Datums: 4 of 4 agree within 1.01 mm.
+
+    """)
+}
+
+test "a triangle that's just under 2% as high as it's long is refused" with scenarios {
+  intended = """
+    name,x,y,z
+    a,0,0,0
+    b,2000,0,0
+    c,1000,39,0
+    top,1000,0,600
+    """
+  measured = """
+    name,x,y,z,weight
+    a,100,200,300,1
+    b,100,2200,300,1
+    c,61,1200,300,1
+    top,100,1200,900,
+    """
+  with_tool(() => {
+    write_file("ref.csv", intended)
+    expect gauge(measured) == failure(1, """
+      the reference datums lie on or very near one line, so they can't fix the rotation about it.
+      They stand about 19.50 mm from it, and over their length of 2000.00 mm they need 20.00 mm.
+      Add a datum well to one side of that line.
+      """)
+  })
+}
+
+test "two datums are refused, though other points would fix the rotation" with scenarios {
+  intended = """
+    name,x,y,z
+    fl,0,-450,0
+    fr,0,450,0
+    rl,1800,-500,0
+    rr,1800,500,0
+    """
+  measured = """
+    name,x,y,z,weight
+    fl,550,200,300,1
+    fr,-350,200,300,1
+    rl,600,2000,300,
+    rr,-400,2000,300,
+    """
+  with_tool(() => {
+    write_file("ref.csv", intended)
+    expect gauge(measured) == failure(1, """
+      the fit needs at least 3 datums, but the measured file has 2.
+      Mark each datum with a number above 0 in that file's "weight" column.
+      """)
+  })
+}
+
+test "files that are given in the wrong order exit with 2" with scenarios {
+  intended = """
+    name,x,y,z
+    fl,0,-450,0
+    fr,0,450,0
+    rl,1800,-500,0
+    rr,1800,500,0
+    """
+  measured = """
+    name,x,y,z,weight
+    fl,550,200,300,1
+    fr,-350,200,300,1
+    rl,600,2000,300,1
+    rr,-400,2000,300,1
+    """
+  with_tool(() => {
+    write_file("ref.csv", intended)
+    write_file("shop.csv", measured)
+    expect run_command("ref.csv shop.csv") == failure(
+      2,
+      "shop.csv: line 2: weights belong in the measured file, which comes first on the command line",
+    )
+  })
+}
+
+test "if too few datums agree, the refusal doesn't mention a mirror image" with scenarios {
+  intended = """
+    name,x,y,z
+    fl,0,-450,0
+    fr,0,450,0
+    rl,1800,-500,0
+    rr,1800,500,0
+    tower,-600,-550,620
+    """
+  measured = """
+    name,x,y,z,weight
+    fl,-10,-450,0,1
+    fr,0,460,0,1
+    rl,1800,-520,0,1
+    rr,1815,500,0,1
+    tower,-600,-550,-620,
+    """
+  expect_disagreement(measured, intended)
+
+  // Without the option, there's a mirror warning.
+  with_tool(() => {
+    write_file("ref.csv", intended)
+    expect gauge(measured).stdout.contains(mirror_warning)
+  })
+}
