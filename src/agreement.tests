@@ -1,17 +1,5 @@
 import vectors { vec3 }
-import ./movement { Vector }
-import ./samples { floor, towers }
-
-// Returns an undamaged frame, whose datums have a weight of 1.
-fn frame(datums: [Vector], others: [Vector] = []) -> List<Point> {
-  all = copy datums + others
-  List.filled_by(all.size, i => Point {
-    name: "p{i}",
-    measured: all[i],
-    reference: all[i],
-    weight: if i < datums.size { 1.0 } else { none },
-  })
-}
+import ./samples { floor, frame, towers }
 
 test "a bent datum is named, and the frame is aligned as if it had no weight" {
   var points = frame(floor + towers, [vec3(-1250.0, 420.0, 180.0)])

@@ -1,18 +1,7 @@
 import random
 import vectors { vec3 }
 import ./search { searched_cost }
-import ./samples { floor, random_pose, random_vector, random_weight, towers, triangle }
-
-// Returns an undamaged frame, whose datums have a weight of 1.
-fn frame(datums: [Vector], others: [Vector] = []) -> List<Point> {
-  all = copy datums + others
-  List.filled_by(all.size, i => Point {
-    name: "p{i}",
-    measured: all[i],
-    reference: all[i],
-    weight: if i < datums.size { 1.0 } else { none },
-  })
-}
+import ./samples { floor, frame, random_pose, random_vector, random_weight, towers, triangle }
 
 // Puts the frame somewhere in the shop, and adds up to `noise` to each measurement.
 fn measure(edit points: List<Point>, edit rng: random.Rng, noise: F64) {

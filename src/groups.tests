@@ -1,12 +1,7 @@
 import random
 import vectors { vec3 }
 import ./choosing { crashed_datums, modeled_choices, random_tolerance }
-import ./movement { Vector }
-import ./samples { floor, towers }
-
-fn sound(positions: [Vector]) -> List<Datum> {
-  positions.map(position => Datum { measured: position, reference: position, weight: 1.0 })
-}
+import ./samples { floor, sound_datum, towers }
 
 // Returns the places of the datums that each group leaves out, best group first.
 fn left_out(datums: [Datum], tolerance: F64) -> List<List<Int>> {
@@ -24,7 +19,7 @@ test "the groups and their order match a slow model's" (seed: u64) {
 }
 
 test "a bent datum is left out, even if it's so heavy that it has the smallest gap" {
-  var datums = sound(floor + towers)
+  var datums = (floor + towers).map(at => sound_datum(at))
   expect left_out(datums, 1.0) == [[]]
   bent = each(0..6)
   datums[bent].measured += vec3(10.0, 10.0, 10.0)
@@ -33,7 +28,7 @@ test "a bent datum is left out, even if it's so heavy that it has the smallest g
 }
 
 test "half of the datums aren't enough, whatever their weights" {
-  var datums = sound(floor + towers)
+  var datums = (floor + towers).map(at => sound_datum(at))
   for edit datum in datums[..3] { datum.weight = 1000.0 }
   datums[3].measured += vec3(30.0, 30.0, 0.0)
   datums[4].measured += vec3(-40.0, 0.0, 20.0)
@@ -43,7 +38,7 @@ test "half of the datums aren't enough, whatever their weights" {
 }
 
 test "two datums aren't enough, even out of three" {
-  var datums = sound(floor[..3])
+  var datums = floor[..3].map(at => sound_datum(at))
   datums[2].measured += vec3(30.0, 0.0, 0.0)
   expect left_out(datums, 1.0).is_empty()
   expect left_out(datums[..each(0..3)], 1.0).is_empty()
@@ -51,18 +46,19 @@ test "two datums aren't enough, even out of three" {
 
 test "groups that tie are ranked by the earliest datum that they keep" {
   // Any three corners fit, since the fit can tilt.
-  var datums = sound(floor)
+  var datums = floor.map(at => sound_datum(at))
   datums[each(0..4)].measured += vec3(0.0, 0.0, 3.0)
   expect left_out(datums, 0.5) == [[3], [2], [1], [0]]
 }
 
 test "a group near a line doesn't agree" {
-  var datums = sound([
+  positions = [
     vec3(0.0, 0.0, 0.0),
     vec3(1000.0, 5.0, 0.0),
     vec3(2000.0, 0.0, 0.0),
     vec3(1000.0, 900.0, 0.0),
-  ])
+  ]
+  var datums = positions.map(at => sound_datum(at))
   datums[3].measured += vec3(0.0, 30.0, 0.0)
   expect fit.best(datums[..3]).is_unique
   expect left_out(datums, 1.0).is_empty()
@@ -70,7 +66,7 @@ test "a group near a line doesn't agree" {
 
 test "a group that fits many rotations doesn't agree" {
   // Only the bent datum is heavy enough to hold the frame about the line through the first two.
-  var datums = sound(floor)
+  var datums = floor.map(at => sound_datum(at))
   for i, weight in [1e3, 1e3, 1e-9, 1e3] { datums[i].weight = weight }
   datums[3].measured += vec3(30.0, 0.0, 0.0)
   expect alignment.line_refusal(datums[..3]) is none

@@ -2,7 +2,10 @@
 import random
 import vectors { vec3 }
 import extra/space
+import ./cloud { Weight }
+import ./fit { Datum }
 import ./movement { Vector }
+import ./survey { Point }
 
 pub type Pose = space.Pose<F64>
 
@@ -33,4 +36,20 @@ pub const towers: List<Vector> = [vec3(-600.0, -550.0, 620.0), vec3(-600.0, 550.
 
 pub fn triangle(base: F64, height: F64) -> List<Vector> {
   [vec3(0.0, 0.0, 0.0), vec3(base, 0.0, 0.0), vec3(base / 2.0, height, 0.0)]
+}
+
+// Returns an undamaged frame, whose datums have a weight of 1.
+pub fn frame(datums: [Vector], others: [Vector] = []) -> List<Point> {
+  all = copy datums + others
+  List.filled_by(all.size, i => Point {
+    name: "p{i}",
+    measured: all[i],
+    reference: all[i],
+    weight: if i < datums.size { 1.0 } else { none },
+  })
+}
+
+// Returns a datum that was measured just where it should be.
+pub fn sound_datum(position: Vector, weight: Weight = 1.0) -> Datum {
+  Datum { measured: position, reference: position, weight }
 }

@@ -1,15 +1,11 @@
 import random
 import ./nudge { nudged_magnifications }
-import ./samples { floor, random_pose, random_vector, random_weight, towers }
+import ./samples { floor, random_pose, random_vector, random_weight, sound_datum, towers }
 import ./survey { Point }
-
-fn sound(reference: Vector, weight: F64) -> Datum {
-  Datum { measured: reference, reference, weight }
-}
 
 test "it's 0.5 at the center of four equal datums" {
   weight: F64 = each(1e-9, 1.0, 1e9)
-  found = of_datums(floor.map(corner => sound(corner, weight)))
+  found = of_datums(floor.map(corner => sound_datum(corner, weight)))
   expect found.magnification_at(vec3(900.0, 0.0, 0.0)).is_near(0.5, 1e-12)
 }
 
@@ -19,7 +15,7 @@ test "it's how far errors in the datums move the real fit" (seed: u64, count: Da
   var rng = random.new(seed)
   pose = random_pose(edit rng)
   datums = (floor + towers)[..count].map(
-    position => sound(pose.transform_point(position), random_weight(edit rng).powi(2))
+    position => sound_datum(pose.transform_point(position), random_weight(edit rng).powi(2))
   )
   var points = datums.map(datum => Point {
     name: "datum",
@@ -44,9 +40,9 @@ test "it stays accurate when two datums have nearly all of the weight" (seed: u6
   pose = random_pose(edit rng)
   (heavy, light): (F64, F64) = each((1e9, 0.1), (10.0, 1e-9))
   found = of_datums([
-    sound(pose.transform_point(vec3(-500.0, 0.0, 0.0)), heavy),
-    sound(pose.transform_point(vec3(500.0, 0.0, 0.0)), heavy),
-    sound(pose.transform_point(vec3(0.0, 400.0, 0.0)), light),
+    sound_datum(pose.transform_point(vec3(-500.0, 0.0, 0.0)), heavy),
+    sound_datum(pose.transform_point(vec3(500.0, 0.0, 0.0)), heavy),
+    sound_datum(pose.transform_point(vec3(0.0, 400.0, 0.0)), light),
   ])
 
   for y in [0.0, 400.0, -3000.0] {
@@ -61,7 +57,7 @@ test "it stays accurate when two datums have nearly all of the weight" (seed: u6
 test "a datum that's pinned by the largest weight moves by just its own error" (seed: u64) {
   var rng = random.new(seed)
   at = random_vector(edit rng, 9e8)
-  var datums = floor.map(corner => sound(corner + at, 1e-9))
+  var datums = floor.map(corner => sound_datum(corner + at, 1e-9))
   pinned = rng.below(4)
   datums[pinned].weight = 1e9
   expect of_datums(datums).magnification_at(datums[pinned].reference).is_near(1.0, 1e-9)
