@@ -1,5 +1,5 @@
 import vectors { vec3 }
-import ./samples { floor, frame, towers }
+import ./testing/samples { floor, frame, towers }
 
 test "a bent datum is named, and the frame is aligned as if it had no weight" {
   var points = frame(floor + towers, [vec3(-1250.0, 420.0, 180.0)])

@@ -1,7 +1,9 @@
 import random
 import vectors { vec3 }
-import ./search { searched_cost }
-import ./samples { floor, frame, random_pose, random_vector, random_weight, towers, triangle }
+import ./testing/search_model { searched_cost }
+import ./testing/samples {
+  floor, frame, random_pose, random_vector, random_weight, towers, triangle,
+}
 
 // Puts the frame somewhere in the shop, and adds up to `noise` to each measurement.
 fn measure(edit points: List<Point>, edit rng: random.Rng, noise: F64) {

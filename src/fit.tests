@@ -3,8 +3,8 @@ import random
 import vectors { vec3 }
 import extra/space
 import ./movement { Vector }
-import ./search { cost, searched_cost }
-import ./samples { Pose, floor, random_pose, random_vector, random_weight, towers }
+import ./testing/search_model { cost, searched_cost }
+import ./testing/samples { Pose, floor, random_pose, random_vector, random_weight, towers }
 
 fn posed(references: [Vector], pose: Pose, weights: [F64]) -> List<Datum> {
   List.filled_by(references.size, i => Datum {

@@ -131,7 +131,8 @@ fn worst_gap_within(datums: [Datum], tolerance: F64) -> F64? {
   worst_gap
 }
 
-// The rules as the owner gives them. Only claims use these, so that a slip in the search is caught.
+// The rules as "Finding bent datums" in README.md gives them. Only claims use these, so that a slip
+// in the search is caught.
 pub fn agree(group: [Datum], datum_count: Size, tolerance: F64) -> Bool {
   group.size >= 3 and 2 * group.size > datum_count and fit_within(group, tolerance)
 }

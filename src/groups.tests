@@ -1,7 +1,7 @@
 import random
 import vectors { vec3 }
-import ./choosing { crashed_datums, modeled_choices, random_tolerance }
-import ./samples { floor, sound_datum, towers }
+import ./testing/choice_model { crashed_datums, modeled_choices, random_tolerance }
+import ./testing/samples { floor, sound_datum, towers }
 
 // Returns the places of the datums that each group leaves out, best group first.
 fn left_out(datums: [Datum], tolerance: F64) -> List<List<Int>> {

@@ -1,6 +1,6 @@
 import random
 import vectors { vec3 }
-import ./samples { floor, random_pose, random_vector, triangle }
+import ./testing/samples { floor, random_pose, random_vector, triangle }
 
 // Returns the places of the datums that could hide a bend. The frame is put anywhere on the chart,
 // with any measurements and weights, since none of those should matter.

@@ -1,6 +1,6 @@
 import random
 import ./cloud { Member }
-import ./samples { floor, random_pose, random_vector, towers, triangle }
+import ./testing/samples { floor, random_pose, random_vector, towers, triangle }
 
 fn shape(points: [Vector], weights: [F64]) -> Shape {
   shape_of(Cloud(List.filled_by(points.size, i => Member {

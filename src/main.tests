@@ -2,11 +2,11 @@
 import random
 import vectors { vec3 }
 import server/scenarios { CommandResult, run_command, start_command, write_file }
-import ./choosing { crashed_datums, modeled_choices, random_tolerance }
+import ./testing/choice_model { crashed_datums, modeled_choices, random_tolerance }
 import ./fit
 import ./movement { Vector }
-import ./nudge { least_share_shown, nudged_magnifications }
-import ./samples { floor, random_pose, random_vector, random_weight, towers, triangle }
+import ./testing/nudge_model { least_share_shown, nudged_magnifications }
+import ./testing/samples { floor, random_pose, random_vector, random_weight, towers, triangle }
 import ./survey { Point }
 
 const reference = """

@@ -70,7 +70,7 @@ test "a reference point can't be measured twice" {
   )
 }
 
-// The slow model goes by the ticket's words, and shares nothing with the code.
+// The slow model goes by "How names are matched" in README.md, and shares nothing with the code.
 fn modeled_capitals(name: Str) -> List<Char> {
   (small, capitals) =
     ("abcdefghijklmnopqrstuvwxyz".char_list(), "ABCDEFGHIJKLMNOPQRSTUVWXYZ".char_list())

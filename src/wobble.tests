@@ -1,6 +1,6 @@
 import random
-import ./nudge { nudged_magnifications }
-import ./samples { floor, random_pose, random_vector, random_weight, sound_datum, towers }
+import ./testing/nudge_model { nudged_magnifications }
+import ./testing/samples { floor, random_pose, random_vector, random_weight, sound_datum, towers }
 import ./survey { Point }
 
 test "it's 0.5 at the center of four equal datums" {

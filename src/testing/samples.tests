@@ -2,10 +2,10 @@
 import random
 import vectors { vec3 }
 import extra/space
-import ./cloud { Weight }
-import ./fit { Datum }
-import ./movement { Vector }
-import ./survey { Point }
+import ../cloud { Weight }
+import ../fit { Datum }
+import ../movement { Vector }
+import ../survey { Point }
 
 pub type Pose = space.Pose<F64>
 

@@ -1,8 +1,8 @@
 // What the best fit has to beat. None of this uses the program's own arithmetic.
 import vectors { vec3 }
 import extra/space
-import ./fit { Datum }
-import ./movement { Vector }
+import ../fit { Datum }
+import ../movement { Vector }
 import ./samples { Pose }
 
 // The spec's own measure: the weighted sum of squared distances.

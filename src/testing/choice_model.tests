@@ -1,11 +1,12 @@
-// A slow model of which datums to keep, written from the owner's words, and frames to try it on.
+// A slow model of which datums to keep, and frames to try it on. It's written from "Finding bent
+// datums" in README.md, and not from the code.
 import random
 import vectors { vec3 }
-import ./alignment
-import ./fit { Datum }
-import ./movement { Vector }
+import ../alignment
+import ../fit { Datum }
+import ../movement { Vector }
 import ./samples { floor, random_pose, random_vector, random_weight, towers }
-import ./survey { Point }
+import ../survey { Point }
 
 // `keeps` has an entry for each datum.
 data Option { keeps: List<Bool>, worst: F64 }

@@ -2,10 +2,10 @@
 // they put a small error in each coordinate of each datum in turn, run the real fit, and see how
 // far the points move.
 import vectors { vec3 }
-import ./eigen
-import ./fit { Datum }
-import ./movement { Movement, Vector }
-import ./survey { Point }
+import ../eigen
+import ../fit { Datum }
+import ../movement { Movement, Vector }
+import ../survey { Point }
 
 const error_size = 0.001
 const axes: [Vector; 3] = [vec3(1.0, 0.0, 0.0), vec3(0.0, 1.0, 0.0), vec3(0.0, 0.0, 1.0)]
