@@ -1,6 +1,7 @@
 #!/bin/sh
 # Runs the longest searches that --agree allows: 20 datums, among 1,000 other points.
 set -eu
+. "$(dirname "$0")/helpers.sh"
 
 # Writes the two files. The awk statements in $1 may change datum i's position, or bend it by dy.
 make_frame() {
@@ -18,27 +19,18 @@ make_frame() {
   }'
 }
 
-# Each run takes a few seconds at most. The limit leaves room for a slow, busy machine.
-expect_exit() {
-  start=$(date +%s)
-  code=0
-  "$PROGRAM" --agree 0.5 measured.csv reference.csv > out 2> err || code=$?
-  test $(($(date +%s) - start)) -le 20
-  test "$code" = "$1"
-}
-
 # Only the smallest majority is sound.
 make_frame 'if (i % 2 == 1 && i > 1) dy = 5 * i'
-expect_exit 0
+in_time expect_exit 0 "$PROGRAM" --agree 0.5 measured.csv reference.csv
 grep -qxF 'Datums: 11 of 20 agree within 0.50 mm. Set aside: p3, p5, p7, p9, p11, p13, p15, p17, p19.' out
 test "$(grep -Ec '^p[0-9]+ +[-0-9]+( +0\.00){4}$' out)" = 1011
 
 # One more is bent, so every group is tried in vain.
 make_frame 'if (i % 2 == 1) dy = 5 * i'
-expect_exit 1
+in_time expect_exit 1 "$PROGRAM" --agree 0.5 measured.csv reference.csv
 grep -q 'too few datums agree' err
 
 # All but one lie along a line, so many groups fit well and need the line check too.
 make_frame 'if (i < 19) { x = 200 * i; y = i % 2 * 9; z = i % 3 * 5 } else { y = 900; dy = 50 }'
-expect_exit 1
+in_time expect_exit 1 "$PROGRAM" --agree 0.5 measured.csv reference.csv
 grep -q 'too few datums agree' err

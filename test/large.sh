@@ -1,6 +1,7 @@
 #!/bin/sh
 # Runs a scan of 200,000 points, half of them datums, through the built program.
 set -eu
+. "$(dirname "$0")/helpers.sh"
 
 count=${COUNT:-200000}
 
@@ -18,14 +19,13 @@ awk -v count="$count" 'BEGIN {
   }
 }'
 
-"$PROGRAM" measured.csv reference.csv > out
+expect_exit 0 "$PROGRAM" measured.csv reference.csv
 test "$(grep -Ec '^p[0-9]+ +[-0-9]+( +0\.00){4}$' out)" = $((count - 1))
 grep -Eq '^p12345 +- +0\.00 +0\.00 +\+7\.00 +7\.00$' out
 
 # With every measured name in capitals, the report is the same. It takes under a second, where a
 # pass over the reference for each name would take minutes.
 tr a-z A-Z < measured.csv > capitals.csv
-start=$(date +%s)
-"$PROGRAM" capitals.csv reference.csv > capitals_out
-test $(($(date +%s) - start)) -le 20
-cmp out capitals_out
+mv out usual_out
+in_time expect_exit 0 "$PROGRAM" capitals.csv reference.csv
+cmp out usual_out

@@ -2,6 +2,7 @@
 # Runs a scan of 200,000 datums through the built program. All but one lie along a sill, so nothing
 # checks that one, and the warning about a hidden bend has to name it alone.
 set -eu
+. "$(dirname "$0")/helpers.sh"
 
 count=${COUNT:-200000}
 
@@ -16,7 +17,5 @@ awk -v count="$count" 'BEGIN {
 }'
 
 # It takes under a second. A fit of the others for each datum would take many minutes.
-start=$(date +%s)
-"$PROGRAM" measured.csv reference.csv > out
-test $(($(date +%s) - start)) -le 20
+in_time expect_exit 0 "$PROGRAM" measured.csv reference.csv
 grep -qxF 'Warning: the datums could hide a bend at p12345.' out

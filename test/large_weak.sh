@@ -2,6 +2,7 @@
 # Runs a scan of 200,000 points, all of them datums, through the built program. Three heavy ones
 # hold the frame loosely, so the warning about that has to name nearly every other point.
 set -eu
+. "$(dirname "$0")/helpers.sh"
 
 count=${COUNT:-200000}
 
@@ -20,9 +21,7 @@ awk -v count="$count" 'BEGIN {
 }'
 
 # It takes under a second. A pass over the datums for each point would take many minutes.
-start=$(date +%s)
-"$PROGRAM" measured.csv reference.csv > out
-test $(($(date +%s) - start)) -le 20
+in_time expect_exit 0 "$PROGRAM" measured.csv reference.csv
 
 # The warning names all but the heavy datums, in order.
 grep '^Warning: the datums magnify' out | grep -Eo 'p[0-9]+ \(' | tr -d 'p (' > named
