@@ -6,7 +6,7 @@ import ./mirror
 import ./movement { Movement, Vector }
 import ./point_file { Kind }
 import ./survey { Point }
-import ./wobble
+import ./magnification
 
 // `gap` runs from where the point should be to where it is, along the reference's axes.
 // `magnification` is how many times the fit magnifies errors in the datums there.
@@ -49,7 +49,7 @@ pub fn align(points: [Point]) -> Alignment {
     every i in 0..points.size {
       identical(
         result.residuals[i].magnification,
-        wobble.of_datums(datums_of(points)).magnification_at(points[i].reference),
+        magnification.of_datums(datums_of(points)).at(points[i].reference),
       )
     }
   }
@@ -153,12 +153,12 @@ pub fn align(points: [Point]) -> Alignment {
   if not found.is_unique { fail Refusal.no_single_fit }
 
   movement = found.movement
-  fit_wobble = wobble.of_datums(datums)
+  fit_magnification = magnification.of_datums(datums)
   hold = hiding.hold_of(datums)
   residuals = points.map(point => Residual {
     point,
     gap: movement.apply(point.measured) - point.reference,
-    magnification: fit_wobble.magnification_at(point.reference),
+    magnification: fit_magnification.at(point.reference),
     could_hide_bend: point.weight is not none and hold.could_hide_bend_at(point.reference),
   })
 

@@ -4,7 +4,7 @@
 // If the other datums lie near a line, it can turn about that line and follow nearly all the way.
 import ./fit { Datum }
 import ./movement { Vector }
-import ./wobble { Axis, principal_axes, turn_under, unit_errors }
+import ./magnification { Axis, principal_axes, turn_under, unit_errors }
 
 // A bend is hidden if less than this share of it shows.
 const min_share_shown = 0.05

@@ -6,7 +6,7 @@ import ./survey { Point }
 test "it's 0.5 at the center of four equal datums" {
   weight: F64 = each(1e-9, 1.0, 1e9)
   found = of_datums(floor.map(corner => sound_datum(corner, weight)))
-  expect found.magnification_at(vec3(900.0, 0.0, 0.0)).is_near(0.5, 1e-12)
+  expect found.at(vec3(900.0, 0.0, 0.0)).is_near(0.5, 1e-12)
 }
 
 type DatumCount = Int where 3 <= it <= 6
@@ -29,7 +29,7 @@ test "it's how far errors in the datums move the real fit" (seed: u64, count: Da
 
   found = of_datums(datums)
   for i, expected in nudged_magnifications(points) {
-    expect found.magnification_at(points[i].reference).is_near(expected, 1e-6 * expected)
+    expect found.at(points[i].reference).is_near(expected, 1e-6 * expected)
   }
 }
 
@@ -49,7 +49,7 @@ test "it stays accurate when two datums have nearly all of the weight" (seed: u6
     (along, across) = (y / 500.0, y / 400.0)
     squares = vec3(0.5 + along.powi(2) / 2.0, 0.5, (1.0 - across).powi(2) / 2.0 + across.powi(2))
     expected = ((squares.x + squares.y + squares.z) / 3.0).sqrt()
-    times = found.magnification_at(pose.transform_point(vec3(0.0, y, 0.0)))
+    times = found.at(pose.transform_point(vec3(0.0, y, 0.0)))
     expect times.is_near(expected, 1e-5 * expected)  // Rounding is 1e-16 times the weights' ratio.
   }
 }
@@ -60,5 +60,5 @@ test "a datum that's pinned by the largest weight moves by just its own error" (
   var datums = floor.map(corner => sound_datum(corner + at, 1e-9))
   pinned = rng.below(4)
   datums[pinned].weight = 1e9
-  expect of_datums(datums).magnification_at(datums[pinned].reference).is_near(1.0, 1e-9)
+  expect of_datums(datums).at(datums[pinned].reference).is_near(1.0, 1e-9)
 }

@@ -9,8 +9,8 @@ import ./eigen
 import ./fit { Datum }
 import ./movement { Vector }
 
-// Each sum is over an error of 1 in each coordinate of each datum.
-pub type Wobble {
+// The terms of that quadratic. Each is a sum over an error of 1 in each coordinate of each datum.
+pub type Magnification {
   center: Vector,
   shift_squared: F64 = 0.0,
   shift_cross_turn: Vector = Vector.zero(),
@@ -20,14 +20,14 @@ pub type Wobble {
 pub const unit_errors: [Vector; 3] = [vec3(1.0, 0.0, 0.0), vec3(0.0, 1.0, 0.0), vec3(0.0, 0.0, 1.0)]
 
 // The datums have to fix the rotation. Only their reference positions and weights are used.
-pub fn of_datums(datums: [Datum]) -> Wobble {
+pub fn of_datums(datums: [Datum]) -> Magnification {
   cloud = fit.reference_cloud(datums)
   axes = principal_axes(cloud)
   total_weight = cloud.members.sum(member => member.weight)
 
   // Each turn is found before it's squared. Summing squared weights first would lose a light datum
   // that's all that holds the frame about the line through two heavy ones.
-  var sums = Wobble { center: cloud.center }
+  var sums = Magnification { center: cloud.center }
   for member in cloud.members {
     for error in unit_errors {
       pull = error * member.weight
@@ -44,7 +44,7 @@ pub fn of_datums(datums: [Datum]) -> Wobble {
 
 // Returns the root mean square of the distance that the errors move a point, over that of the
 // length of one datum's error.
-pub fn Wobble.magnification_at(self, reference: Vector) -> F64 {
+pub fn Magnification.at(self, reference: Vector) -> F64 {
   offset = reference - @center
   [x, y, z] = @turn_products
 
