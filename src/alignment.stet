@@ -1,12 +1,13 @@
 // Decides whether the datums can be trusted to place the frame, and finds each point's residual.
 import ./fit { Datum }
+import ./geometry { with_equal_weights }
 import ./hiding
 import ./line { Shape }
+import ./magnification
 import ./mirror
 import ./movement { Movement, Vector }
 import ./point_file { Kind }
 import ./survey { Point }
-import ./magnification
 
 // `gap` runs from where the point should be to where it is, along the reference's axes.
 // `magnification` is how many times the fit magnifies errors in the datums there.
@@ -197,13 +198,6 @@ pub fn line_refusal(datums: [Datum]) -> Refusal? {
   if near_line(unweighted) is some((kind, shape)) { return :near_line(kind, shape) }
   if near_line(datums) is some((kind, shape)) { return :weighted_onto_line(kind, shape) }
   none
-}
-
-fn with_equal_weights(datums: [Datum]) -> List<Datum> {
-  claim result.size == datums.size
-  claim every i, datum in datums { identical(result[i], Datum { ..datum, weight: 1.0 }) }
-
-  datums.map(datum => Datum { ..datum, weight: 1.0 })
 }
 
 fn near_line(datums: [Datum]) -> (Kind, Shape)? {

@@ -3,8 +3,8 @@
 // The fit shifts and turns to follow a bent datum, and only the rest of the bend shows as its gap.
 // If the other datums lie near a line, it can turn about that line and follow nearly all the way.
 import ./fit { Datum }
+import ./geometry { Axis, principal_axes, turn_under, unit_vectors, with_equal_weights }
 import ./movement { Vector }
-import ./magnification { Axis, principal_axes, turn_under, unit_errors }
 
 // A bend is hidden if less than this share of it shows.
 const min_share_shown = 0.05
@@ -17,7 +17,7 @@ pub type Hold { center: Vector, datum_count: Size, axes: List<Axis> }
 
 // The datums have to be clear of any line. Only their reference positions are used.
 pub fn hold_of(datums: [Datum]) -> Hold {
-  cloud = fit.reference_cloud(datums.map(datum => Datum { ..datum, weight: 1.0 }))
+  cloud = fit.reference_cloud(with_equal_weights(datums))
   Hold { center: cloud.center, datum_count: datums.size, axes: principal_axes(cloud) }
 }
 
@@ -27,7 +27,7 @@ pub fn Hold.could_hide_bend_at(self, reference: Vector) -> Bool {
 
   // Row i is the gap that a bend of 1 along axis i leaves, less the share that has to show.
   var to_spare = [Vector.zero(); 3]
-  for i, bend in unit_errors {
+  for i, bend in unit_vectors {
     shift = bend / F64(@datum_count)
     turn = turn_under(offset.cross(bend), @axes)
     gap = bend - shift - turn.cross(offset)

@@ -1,7 +1,6 @@
 // Says whether datums lie too near one line to fix the rotation about it.
-import vectors { vec3 }
 import ./cloud { Cloud }
-import ./eigen
+import ./geometry { principal_directions }
 import ./movement { Vector }
 
 // `length` is the distance from one end of the datums to the other. `leverage` is how far they
@@ -16,9 +15,8 @@ pub fn Shape.is_near_line(self) -> Bool { not (@leverage >= @leverage_needed()) 
 
 pub fn shape_of(cloud: Cloud) -> Shape {
   var leverage = F64.infinity()
-  for pair in eigen.of_symmetric(cloud.covariance(cloud)) {
-    [x, y, z] = pair.vector
-    leverage = min(leverage, leverage_about(cloud, vec3(x, y, z)))
+  for direction in principal_directions(cloud) {
+    leverage = min(leverage, leverage_about(cloud, direction))
   }
 
   one_end = farthest_from(cloud, Vector.zero())

@@ -1,4 +1,5 @@
 import random
+import vectors { vec3 }
 import ./cloud { Member }
 import ./testing/samples { floor, random_pose, random_vector, towers, triangle }
 

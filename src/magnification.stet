@@ -4,9 +4,8 @@
 // `offset` from there by shift + turn × offset. The errors are independent, so the squares of those
 // moves add up. Their sum is a quadratic in `offset`, and one pass over the datums finds its terms.
 import vectors { vec3 }
-import ./cloud { Cloud }
-import ./eigen
 import ./fit { Datum }
+import ./geometry { principal_axes, turn_under, unit_vectors }
 import ./movement { Vector }
 
 // The terms of that quadratic. Each is a sum over an error of 1 in each coordinate of each datum.
@@ -16,8 +15,6 @@ pub type Magnification {
   shift_cross_turn: Vector = Vector.zero(),
   turn_products: [Vector; 3] = [Vector.zero(); 3],  // Row i sums the turn times its component i.
 }
-
-pub const unit_errors: [Vector; 3] = [vec3(1.0, 0.0, 0.0), vec3(0.0, 1.0, 0.0), vec3(0.0, 0.0, 1.0)]
 
 // The datums have to fix the rotation. Only their reference positions and weights are used.
 pub fn of_datums(datums: [Datum]) -> Magnification {
@@ -29,7 +26,7 @@ pub fn of_datums(datums: [Datum]) -> Magnification {
   // that's all that holds the frame about the line through two heavy ones.
   var sums = Magnification { center: cloud.center }
   for member in cloud.members {
-    for error in unit_errors {
+    for error in unit_vectors {
       pull = error * member.weight
       shift = pull / total_weight
       turn = turn_under(member.position.cross(pull), axes)
@@ -53,26 +50,4 @@ pub fn Magnification.at(self, reference: Vector) -> F64 {
     - offset.dot(vec3(x.dot(offset), y.dot(offset), z.dot(offset)))
   moved_squared = @shift_squared + 2.0 * @shift_cross_turn.dot(offset) + turned_squared
   (moved_squared / 3.0).sqrt()  // A datum's error has three coordinates.
-}
-
-// A torque about one of these turns the fit about that axis alone, by torque / stiffness.
-pub data Axis { direction: Vector, stiffness: F64 }
-
-pub fn principal_axes(cloud: Cloud) -> List<Axis> {
-  eigen.of_symmetric(cloud.covariance(cloud)).map(pair => {
-    [x, y, z] = pair.vector
-    direction = vec3(x, y, z)
-    stiffness =
-      cloud.members.sum(member => member.weight * member.position.cross(direction).length_squared())
-    Axis { direction, stiffness }
-  })
-}
-
-pub fn turn_under(torque: Vector, axes: [Axis]) -> Vector {
-  var turn = Vector.zero()
-  for axis in axes {
-    turn += axis.direction * (torque.dot(axis.direction) / axis.stiffness)
-  }
-
-  turn
 }

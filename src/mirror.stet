@@ -4,9 +4,9 @@
 // fits the measurements a second time with an axis reversed, and asks whether that's clearly
 // better.
 import vectors { vec3 }
-import ./cloud { Cloud, Member, Weight }
-import ./eigen
+import ./cloud { Weight }
 import ./fit { Datum, Fit }
+import ./geometry { principal_directions, with_equal_weights }
 import ./movement { Movement, Vector }
 import ./survey { Point }
 
@@ -171,9 +171,9 @@ fn flat_verdict(gaps: [Gaps]) -> Verdict {
 // Such datums are within an ordinary gap of their own mirror image, so their errors could make them
 // favor either fit. The weights are left out, since uneven ones only magnify those errors.
 pub fn share_a_plane(datums: [Datum]) -> Bool {
-  cloud = Cloud(datums.map(datum => Member { position: datum.reference, weight: 1.0 }))
-  [x, y, z] = eigen.of_symmetric(cloud.covariance(cloud))[2].vector
-  cloud.members.all(member => 2.0 * member.position.dot(vec3(x, y, z)).abs() <= ordinary_gap)
+  cloud = fit.reference_cloud(with_equal_weights(datums))
+  [_, _, normal] = principal_directions(cloud)
+  cloud.members.all(member => 2.0 * member.position.dot(normal).abs() <= ordinary_gap)
 }
 
 // Returns the best fit of the datums with an axis of their measurements reversed.
