@@ -42,5 +42,5 @@ test "20 datums are allowed, and 21 are too many even if they'd be refused" {
 
   line = List.filled_by(21, i => vec3(F64(i) * 100.0, 0.0, 0.0))
   expect align(frame(line), 1.0) fails :too_many_datums(21)
-  expect align(frame(line[..20]), 1.0) fails :refused(:near_line(_, _))
+  expect align(frame(line[..20]), 1.0) fails :refused(:near_line(:by_position(_, _)))
 }

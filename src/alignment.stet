@@ -1,12 +1,10 @@
 // Decides whether the datums can be trusted to place the frame, and finds each point's residual.
 import ./fit { Datum }
-import ./geometry { with_equal_weights }
 import ./hiding
-import ./line { Shape }
+import ./line { are_clear_of_lines }
 import ./magnification
 import ./mirror
 import ./movement { Movement, Vector }
-import ./point_file { Kind }
 import ./survey { Point }
 
 // `gap` runs from where the point should be to where it is, along the reference's axes.
@@ -21,8 +19,7 @@ pub data Alignment { movement: Movement, residuals: List<Residual>, may_be_mirro
 
 pub type Refusal =
   | too_few_datums(Int)
-  | near_line(Kind, Shape)
-  | weighted_onto_line(Kind, Shape)
+  | near_line(line.Problem)
   | mirrored_datums(mirror.Evidence)
   | mirrored_points(count: Int)
   | no_single_fit
@@ -71,9 +68,7 @@ pub fn align(points: [Point]) -> Alignment {
 
   // Datums near a line get no numbers, and no others are refused as a line.
   claim if succeeds { are_clear_of_lines(datums_of(points)) }
-  claim if fails :near_line(_, _) | :weighted_onto_line(_, _) {
-    not are_clear_of_lines(datums_of(points))
-  }
+  claim if fails :near_line(_) { not are_clear_of_lines(datums_of(points)) }
 
   // Datums that fit, or that share a plane, aren't enough to get a frame called a mirror image.
   claim if fails :mirrored_datums(_) | :mirrored_points(_) {
@@ -140,7 +135,7 @@ pub fn align(points: [Point]) -> Alignment {
 
   datums = datums_of(points)
   if datums.size < 3 { fail Refusal.too_few_datums(datums.size) }
-  if line_refusal(datums) is some(refusal) { fail refusal }
+  if line.problem_with(datums) is some(problem) { fail Refusal.near_line(problem) }
 
   found = fit.best(datums)
   may_be_mirrored = match mirror.verdict(points, datums, found.movement) {
@@ -185,43 +180,6 @@ spec fn is_datum_of(datum: Datum, point: Point) -> Bool {
 
 fn as_datum(point: Point) -> Datum? {
   Datum { measured: point.measured, reference: point.reference, weight: try point.weight }
-}
-
-// The datums have to stand clear of every line in both files, both with and without their weights.
-pub fn line_refusal(datums: [Datum]) -> Refusal? {
-  require not datums.is_empty()
-
-  claim (result is none) == are_clear_of_lines(datums)
-  claim result is none | some(:near_line(_, _)) | some(:weighted_onto_line(_, _))
-
-  unweighted = with_equal_weights(datums)
-  if near_line(unweighted) is some((kind, shape)) { return :near_line(kind, shape) }
-  if near_line(datums) is some((kind, shape)) { return :weighted_onto_line(kind, shape) }
-  none
-}
-
-fn near_line(datums: [Datum]) -> (Kind, Shape)? {
-  claim (result is none) == are_clear_in_both_files(datums)
-
-  reference = line.shape_of(fit.reference_cloud(datums))
-  if reference.is_near_line() { return (:reference, reference) }
-  measured = line.shape_of(fit.measured_cloud(datums))
-  if measured.is_near_line() { return (:measured, measured) }
-  none
-}
-
-// The rule as NOTES.md gives it. Only claims use these, so that a slip in the check is caught.
-pub fn are_clear_of_lines(datums: [Datum]) -> Bool {
-  are_clear_in_both_files(with_equal_weights(datums)) and are_clear_in_both_files(datums)
-}
-
-fn are_clear_in_both_files(datums: [Datum]) -> Bool {
-  stands_clear(line.shape_of(fit.reference_cloud(datums)))
-    and stands_clear(line.shape_of(fit.measured_cloud(datums)))
-}
-
-fn stands_clear(shape: Shape) -> Bool {
-  shape.leverage >= 1.0 and shape.leverage >= shape.length / 100.0
 }
 
 // Other points may be bent, added, left out or moved to any row. The movement stays the same, and

@@ -1,5 +1,6 @@
 import random
 import vectors { vec3 }
+import ./point_file { Kind }
 import ./testing/search_model { searched_cost }
 import ./testing/samples {
   floor, frame, random_pose, random_vector, random_weight, towers, triangle,
@@ -118,20 +119,20 @@ test "datums near a line are refused, whatever their weights and the other point
   var rng = random.new(seed), points = frame(rail, towers)
   for edit point in points[..3] { point.weight = F64.from_decimal(1, rng.between(-9, 9)) }
   measure(edit points, edit rng, 1.0)
-  expect align(points) fails :near_line(:reference, _)
+  expect align(points) fails :near_line(:by_position(:reference, _))
 }
 
 test "a line in the measurements alone is refused" {
   var points = frame(floor[..3])
   for i, position in rail { points[i].measured = position }
-  expect align(points) fails :near_line(:measured, _)
+  expect align(points) fails :near_line(:by_position(:measured, _))
 }
 
 test "weights that leave the rotation to datums near a line are refused" {
   var points = frame(rail + towers)
   _ = align(points)
   for edit point in points[..3] { point.weight = 1e6 }
-  expect align(points) fails :weighted_onto_line(:reference, _)
+  expect align(points) fails :near_line(:by_weight(:reference, _))
 }
 
 // Returns a frame of datums that are at `slim` in one file, and at `wide` in the other.
@@ -157,7 +158,7 @@ test "a triangle in either file has to be 2% as high as it's long" {
   kind = each(Kind.all)
   expect refusal_of(slim_in(kind, triangle(2000.0, 40.1), triangle(2000.0, 44.0))) is none
   expect refusal_of(slim_in(kind, triangle(2000.0, 39.9), triangle(2000.0, 44.0)))
-      is some(:near_line(named, shape))
+      is some(:near_line(:by_position(named, shape)))
     and named == kind
     and shape.leverage.is_near(19.95, 1e-9)
 }
@@ -172,8 +173,12 @@ test "weights can't rescue datums that are near a line with equal ones" {
   kind = each(Kind.all)
   var points = slim_in(kind, crowded_triangle(60.0), crowded_triangle(200.0))
   for edit point in points[..3] { point.weight = 1e6 }
-  expect near_line(datums_of(points)) is none  // With their own weights, they'd pass.
-  expect refusal_of(points) is some(:near_line(named, _)) and named == kind
+
+  // With their own weights, they'd pass.
+  expect not line.shape_of(fit.reference_cloud(datums_of(points))).is_near_line()
+  expect not line.shape_of(fit.measured_cloud(datums_of(points))).is_near_line()
+
+  expect refusal_of(points) is some(:near_line(:by_position(named, _))) and named == kind
 }
 
 test "one datum pinned by the largest weight isn't taken for a line" (seed: u64) {
@@ -189,7 +194,7 @@ test "heavy datums near a line in either file alone are refused" {
   var points = slim_in(kind, triangle(2000.0, 2.0), triangle(2000.0, 100.0) + towers)
   _ = align(points)
   for edit point in points[..3] { point.weight = 1e6 }
-  expect refusal_of(points) is some(:weighted_onto_line(named, _)) and named == kind
+  expect refusal_of(points) is some(:near_line(:by_weight(named, _))) and named == kind
 }
 
 type RailCount = Int where 3 <= it <= 40
@@ -212,7 +217,7 @@ test "datums in a thin tube get no numbers, at any size and with any weights" (
 
   var points = slim_in(kind, tube, List.filled_by(count, _ => random_vector(edit rng, 2000.0)))
   for edit point in points { point.weight = F64.from_decimal(1, rng.between(-9, 9)) }
-  expect refusal_of(points + frame([], towers)) is some(:near_line(_, _))
+  expect refusal_of(points + frame([], towers)) is some(:near_line(:by_position(_, _)))
 }
 
 test "swapped names that leave the rotation open are refused" {

@@ -5,6 +5,7 @@
 // shrink the worst gap.
 import ./alignment
 import ./fit { Datum }
+import ./line
 
 // Each further datum would double the search.
 pub const max_datums = 20
@@ -127,7 +128,7 @@ fn worst_gap_within(datums: [Datum], tolerance: F64) -> F64? {
   }
 
   // This takes longer than the fit, so it's left until last.
-  if alignment.line_refusal(datums) is not none { return none }
+  if line.problem_with(datums) is not none { return none }
   worst_gap
 }
 
@@ -140,7 +141,7 @@ pub fn agree(group: [Datum], datum_count: Size, tolerance: F64) -> Bool {
 fn fit_within(datums: [Datum], tolerance: F64) -> Bool {
   found = fit.best(datums)
   found.is_unique
-    and alignment.are_clear_of_lines(datums)
+    and line.are_clear_of_lines(datums)
     and datums.all(
       datum => (found.movement.apply(datum.measured) - datum.reference).length().round_to(2)
         <= tolerance

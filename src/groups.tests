@@ -69,6 +69,6 @@ test "a group that fits many rotations doesn't agree" {
   var datums = floor.map(at => sound_datum(at))
   for i, weight in [1e3, 1e3, 1e-9, 1e3] { datums[i].weight = weight }
   datums[3].measured += vec3(30.0, 0.0, 0.0)
-  expect alignment.line_refusal(datums[..3]) is none
+  expect line.problem_with(datums[..3]) is none
   expect left_out(datums, 1.0).is_empty()
 }

@@ -1,7 +1,34 @@
 // Says whether datums lie too near one line to fix the rotation about it.
 import ./cloud { Cloud }
-import ./geometry { principal_directions }
+import ./fit { Datum }
+import ./geometry { principal_directions, with_equal_weights }
 import ./movement { Vector }
+import ./point_file { Kind }
+
+// The datums in one of the files are near a line, even with equal weights or else with their own.
+pub type Problem = by_position(Kind, Shape) | by_weight(Kind, Shape)
+
+// The datums have to stand clear of every line in both files, both with and without their weights.
+pub fn problem_with(datums: [Datum]) -> Problem? {
+  require not datums.is_empty()
+
+  claim (result is none) == are_clear_of_lines(datums)
+
+  unweighted = with_equal_weights(datums)
+  if near_line(unweighted) is some((kind, shape)) { return :by_position(kind, shape) }
+  if near_line(datums) is some((kind, shape)) { return :by_weight(kind, shape) }
+  none
+}
+
+fn near_line(datums: [Datum]) -> (Kind, Shape)? {
+  claim (result is none) == are_clear_in_both_files(datums)
+
+  reference = shape_of(fit.reference_cloud(datums))
+  if reference.is_near_line() { return (:reference, reference) }
+  measured = shape_of(fit.measured_cloud(datums))
+  if measured.is_near_line() { return (:measured, measured) }
+  none
+}
 
 // `length` is the distance from one end of the datums to the other. `leverage` is how far they
 // stand from the line about which they hold the frame least firmly: errors of 1 mm in the datums
@@ -41,4 +68,18 @@ fn farthest_from(cloud: Cloud, start: Vector) -> Vector {
   farthest = cloud.members.max_by(member => (member.position - start).length_squared())
     else panic("a cloud has a member")
   farthest.position
+}
+
+// The rule as NOTES.md gives it. Only claims use these, so that a slip in the check is caught.
+pub fn are_clear_of_lines(datums: [Datum]) -> Bool {
+  are_clear_in_both_files(with_equal_weights(datums)) and are_clear_in_both_files(datums)
+}
+
+fn are_clear_in_both_files(datums: [Datum]) -> Bool {
+  stands_clear(shape_of(fit.reference_cloud(datums)))
+    and stands_clear(shape_of(fit.measured_cloud(datums)))
+}
+
+fn stands_clear(shape: Shape) -> Bool {
+  shape.leverage >= 1.0 and shape.leverage >= shape.length / 100.0
 }

@@ -130,12 +130,12 @@ pub fn explain(refusal: Refusal) -> Text {
       the fit needs at least 3 datums, but the measured file has {count}.
       Mark each datum with a number above 0 in that file's "weight" column.
       """
-    :near_line(kind, shape) => """
+    :near_line(:by_position(kind, shape)) => """
       the {kind.name} datums lie on or very near one line, so they can't fix the rotation about it.
       {describe(shape)}
       Add a datum well to one side of that line.
       """
-    :weighted_onto_line(kind, shape) => """
+    :near_line(:by_weight(kind, shape)) => """
       the {kind.name} datums with the most weight lie very near one line, so they can't fix the rotation.
       {describe(shape)}
       Give more weight to a datum well to one side of that line.

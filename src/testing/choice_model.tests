@@ -47,9 +47,7 @@ fn cannot_fix_rotation(group: [Datum]) -> Bool {
     weight: datum.weight,
   })
 
-  _ = alignment.align(points) catch refusal {
-    return refusal is :near_line(_, _) | :weighted_onto_line(_, _) | :no_single_fit
-  }
+  _ = alignment.align(points) catch refusal { return refusal is :near_line(_) | :no_single_fit }
 
   false
 }
