@@ -2,7 +2,7 @@
 import printf
 import unicode
 import ./agreement { Choice }
-import ./alignment { Alignment, Refusal, Residual }
+import ./alignment { Alignment, Refusal, Residual, overall }
 import ./line { Shape }
 
 // In millimeters. It's the customary tolerance for a body's dimensions.
@@ -17,8 +17,7 @@ pub fn text(alignment: Alignment, unmeasured: [Text], choice: Choice? = none) ->
   for residual in alignment.residuals { rows.push(cells(residual)) }
 
   var report = unicode.format_table(rows, [:left, :right, :right, :right, :right, :right]) + "\n"
-  chosen = choice.map(made => choice_notes(made)) else []
-  for note in notes(alignment, unmeasured) + chosen + warnings(alignment) {
+  for note in notes(alignment, unmeasured, choice) + warnings(alignment, choice) {
     report.add("{printf.replace_control_chars(note)}\n")
   }
 
@@ -28,80 +27,91 @@ pub fn text(alignment: Alignment, unmeasured: [Text], choice: Choice? = none) ->
 fn cells(residual: Residual) -> List<Text> {
   Residual { point, gap, .. } = residual
   weight = point.weight.map(number => number.without_exponent()) else "-"
-  [point.name, weight, signed(gap.x), signed(gap.y), signed(gap.z), fixed(overall(residual))]
+  [point.name, weight, signed(gap.x), signed(gap.y), signed(gap.z), fixed(overall(gap))]
 }
 
-fn notes(alignment: Alignment, unmeasured: [Text]) -> List<Text> {
+fn notes(alignment: Alignment, unmeasured: [Text], choice: Choice?) -> List<Text> {
   worst = largest(alignment.residuals)
   shift = alignment.movement.shift
   var lines: List<Text> = [
     "Gaps are in mm: measured minus reference, along the reference's axes.",
     "Fit: turned {fixed(alignment.movement.rotation.degrees())} degrees, then shifted ({signed(shift.x)}, {signed(shift.y)}, {signed(shift.z)}) mm.",
-    "Largest gap: {fixed(overall(worst))} mm, at {worst.point.name}.",
+    "Largest gap: {fixed(overall(worst.gap))} mm, at {worst.point.name}.",
   ]
   if not unmeasured.is_empty() { lines.push("Not measured: {unmeasured.join(", ")}.") }
+  if choice is some(made) { lines.push(choice_note(made)) }
   lines
 }
 
-fn choice_notes(choice: Choice) -> List<Text> {
-  Choice { tolerance, datum_count, set_aside, rival } = choice
+fn choice_note(choice: Choice) -> Text {
+  Choice { tolerance, datum_count, set_aside, .. } = choice
   kept_count = datum_count - set_aside.size
-  var summary = "Datums: {kept_count} of {datum_count} agree within {fixed(tolerance)} mm."
-  if not set_aside.is_empty() { summary.add(" Set aside: {set_aside.join(", ")}.") }
-  names = rival else return [summary]
+  var note = "Datums: {kept_count} of {datum_count} agree within {fixed(tolerance)} mm."
+  if not set_aside.is_empty() { note.add(" Set aside: {set_aside.join(", ")}.") }
+  note
+}
+
+// These are all of the warnings, in the order that they're printed. Each gives its lines, if any.
+fn warnings(alignment: Alignment, choice: Choice?) -> List<Text> {
+  unclear_choice_warning(choice)
+    + far_datum_warning(alignment.residuals)
+    + mirror_warning(alignment)
+    + hidden_bend_warning(alignment.residuals)
+    + magnification_warning(alignment.residuals)
+}
+
+fn unclear_choice_warning(choice: Choice?) -> List<Text> {
+  names = choice?.rival else return []
   [
-    summary,
     "Warning: it's unclear which datums are bent. Setting aside {names.join(", ")} instead would also work.",
   ]
 }
 
-fn warnings(alignment: Alignment) -> List<Text> {
-  var lines = List<Text>()
-  datum = largest(alignment.residuals.filter(residual => residual.point.weight is not none))
-  if overall(datum) > datum_tolerance {
-    lines.push(
-      "Warning: datum {datum.point.name} is {fixed(overall(datum))} mm off, so the fit may be skewed."
-    )
-    lines.push("Check the datums for damage or swapped names, and that both files are in mm.")
-  }
-
-  if alignment.may_be_mirrored {
-    lines.push(
-      "Warning: the datums can't rule out a mirror image, and one would explain some of these gaps."
-    )
-    lines.push(mirror_advice)
-  }
-
-  unchecked = alignment.residuals.filter(residual => residual.could_hide_bend)
-  if not unchecked.is_empty() {
-    names = unchecked.map(residual => residual.point.name)
-    lines.push("Warning: the datums could hide a bend at {names.join(", ")}.")
-    lines.push("Sound points would then look bent instead. Add more sound datums, spread widely.")
-  }
-
-  magnified = in_doubt(alignment.residuals)
-  if not magnified.is_empty() {
-    places =
-      magnified.map(residual => "{residual.point.name} ({times(residual).to_fixed(1)} times)")
-    lines.push("Warning: the datums magnify measuring errors at {places.join(", ")}.")
-    lines.push(
-      "Before trusting those gaps, add a sound datum near them, or well to one side of the others."
-    )
-  }
-
-  lines
+fn far_datum_warning(residuals: [Residual]) -> List<Text> {
+  worst = largest(residuals.filter(residual => residual.point.weight is not none))
+  if not (overall(worst.gap) > datum_tolerance) { return [] }
+  [
+    "Warning: datum {worst.point.name} is {fixed(overall(worst.gap))} mm off, so the fit may be skewed.",
+    "Check the datums for damage or swapped names, and that both files are in mm.",
+  ]
 }
 
-fn in_doubt(residuals: [Residual]) -> List<Residual> {
+fn mirror_warning(alignment: Alignment) -> List<Text> {
+  if not alignment.may_be_mirrored { return [] }
+  [
+    "Warning: the datums can't rule out a mirror image, and one would explain some of these gaps.",
+    mirror_advice,
+  ]
+}
+
+fn hidden_bend_warning(residuals: [Residual]) -> List<Text> {
+  could_hide = residuals.filter(residual => residual.could_hide_bend)
+  if could_hide.is_empty() { return [] }
+  names = could_hide.map(residual => residual.point.name)
+  [
+    "Warning: the datums could hide a bend at {names.join(", ")}.",
+    "Sound points would then look bent instead. Add more sound datums, spread widely.",
+  ]
+}
+
+fn magnification_warning(residuals: [Residual]) -> List<Text> {
+  places = over_max_magnification(residuals)
+    .map(residual => "{residual.point.name} ({shown_magnification(residual).to_fixed(1)} times)")
+  if places.is_empty() { return [] }
+  [
+    "Warning: the datums magnify measuring errors at {places.join(", ")}.",
+    "Before trusting those gaps, add a sound datum near them, or well to one side of the others.",
+  ]
+}
+
+fn over_max_magnification(residuals: [Residual]) -> List<Residual> {
   claim identical(result, residuals.filter(residual => residual.magnification.round_to(1) > 3.0))
 
-  residuals.filter(residual => times(residual) > max_magnification)
+  residuals.filter(residual => shown_magnification(residual) > max_magnification)
 }
 
-// These are rounded as they're shown, so that hidden digits don't break a tie or cause a warning.
-fn overall(residual: Residual) -> F64 { alignment.overall(residual.gap) }
-
-fn times(residual: Residual) -> F64 {
+// It's rounded as it's shown, so that hidden digits don't cause a warning.
+fn shown_magnification(residual: Residual) -> F64 {
   // The rounding puts the limit at 3.05.
   claim if residual.magnification >= 3.051 { result > 3.0 }
   claim if residual.magnification <= 3.049 { result <= 3.0 }
@@ -110,7 +120,7 @@ fn times(residual: Residual) -> F64 {
 }
 
 fn largest(residuals: [Residual]) -> Residual {
-  residuals.max_by(residual => overall(residual)) else panic("an alignment has datums")
+  residuals.max_by(residual => overall(residual.gap)) else panic("an alignment has datums")
 }
 
 // Rounding first keeps a tiny negative number from showing as -0.00.
