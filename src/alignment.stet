@@ -72,17 +72,17 @@ pub fn align(points: [Point]) -> Alignment {
 
   // Datums that fit, or that share a plane, aren't enough to get a frame called a mirror image.
   claim if fails :mirrored_datums(_) | :mirrored_points(_) {
-    rigid = fit.best(datums_of(points)).movement
-    mirror.far_count(points, rigid) >= 2
-      or not (mirror.share_a_plane(datums_of(points)) or mirror.datums_fit(points, rigid))
+    plain = fit.best(datums_of(points)).movement
+    mirror.far_count(points, plain) >= 2
+      or not (mirror.share_a_plane(datums_of(points)) or mirror.datums_fit(points, plain))
   }
 
   claim if succeeds and mirror.all_fit(points, result.movement) { not result.may_be_mirrored }
 
   // Nor is damage, however large, unless a mirror image would explain some of it.
   claim if fails :mirrored_datums(_) | :mirrored_points(_) {
-    rigid = fit.best(datums_of(points)).movement
-    mirror.explains_a_gap(points, rigid, mirror.mirrored_fit(datums_of(points)))
+    plain = fit.best(datums_of(points)).movement
+    mirror.explains_a_gap(points, plain, mirror.mirrored_fit(datums_of(points)))
   }
 
   claim if succeeds and result.may_be_mirrored {
@@ -94,7 +94,7 @@ pub fn align(points: [Point]) -> Alignment {
     count == mirror.favoring_count(points, datums_of(points), fit.best(datums_of(points)).movement)
   }
 
-  // A plain mirror image gets no numbers.
+  // A clear mirror image gets no numbers.
   claim if succeeds {
     mirrored = mirror.mirrored_fit(datums_of(points))
     not mirror.explains_frame(points, result.movement, mirrored)
@@ -110,8 +110,8 @@ pub fn align(points: [Point]) -> Alignment {
   }
 
   claim if fails :mirrored_datums(_) | :mirrored_points(_) {
-    rigid = fit.best(datums_of(points)).movement
-    mirror.shown_forward(points, rigid, mirror.mirrored_fit(datums_of(points))) == 0
+    plain = fit.best(datums_of(points)).movement
+    mirror.shown_forward(points, plain, mirror.mirrored_fit(datums_of(points))) == 0
   }
 
   claim if succeeds and result.may_be_mirrored {
@@ -129,8 +129,8 @@ pub fn align(points: [Point]) -> Alignment {
 
   // And no frame is refused as a mirror image if that would fit far worse.
   claim if fails :mirrored_datums(_) | :mirrored_points(_) {
-    rigid = fit.best(datums_of(points)).movement
-    not mirror.rigid_is_far_closer(points, rigid, mirror.mirrored_fit(datums_of(points)))
+    plain = fit.best(datums_of(points)).movement
+    not mirror.plain_is_far_closer(points, plain, mirror.mirrored_fit(datums_of(points)))
   }
 
   datums = datums_of(points)

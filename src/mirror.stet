@@ -25,13 +25,13 @@ const clear_ratio = 3.0
 // A large gap outweighs any number of gaps that are this many times smaller.
 const decisive_ratio = 10.0
 
-// How far a point is from its reference after the best fit, and after the best mirrored fit.
-data Gaps { weight: Weight?, rigid: F64, mirrored: F64 }
+// How far a point is from its reference after the plain fit, and after the mirrored one.
+data Gaps { weight: Weight?, plain: F64, mirrored: F64 }
 
 // One datum's gap after each fit.
-pub type Evidence { pub readonly rigid: F64, pub readonly mirrored: F64 }
+pub type Evidence { pub readonly plain: F64, pub readonly mirrored: F64 }
   // The technician reads these as the reason for a refusal, so they have to bear it out.
-  claim @rigid > 5.0 and @mirrored * 3.0 < @rigid
+  claim @plain > 5.0 and @mirrored * 3.0 < @plain
 
 pub type Verdict =
   | not_mirrored
@@ -39,68 +39,68 @@ pub type Verdict =
   | shown_by_datums(Evidence)
   | shown_by_other_points(count: Int)
 
-// `rigid` is the best fit of `datums`, which are those among `points`.
-pub fn verdict(points: [Point], datums: [Datum], rigid: Movement) -> Verdict {
-  claim if all_fit(points, rigid) { result is :not_mirrored }
-  claim if is_refusal(result) and (share_a_plane(datums) or datums_fit(points, rigid)) {
-    far_count(points, rigid) >= 2
+// `plain` is the best fit of `datums`, which are those among `points`.
+pub fn verdict(points: [Point], datums: [Datum], plain: Movement) -> Verdict {
+  claim if all_fit(points, plain) { result is :not_mirrored }
+  claim if is_refusal(result) and (share_a_plane(datums) or datums_fit(points, plain)) {
+    far_count(points, plain) >= 2
   }
 
-  claim if result is not :not_mirrored { explains_a_gap(points, rigid, mirrored_fit(datums)) }
-  claim if explains_frame(points, rigid, mirrored_fit(datums)) { is_refusal(result) }
-  claim if explains_datums(points, rigid, mirrored_fit(datums)) and not share_a_plane(datums) {
+  claim if result is not :not_mirrored { explains_a_gap(points, plain, mirrored_fit(datums)) }
+  claim if explains_frame(points, plain, mirrored_fit(datums)) { is_refusal(result) }
+  claim if explains_datums(points, plain, mirrored_fit(datums)) and not share_a_plane(datums) {
     is_refusal(result)
   }
 
-  claim shown_backward(points, rigid, mirrored_fit(datums)) == 0
+  claim shown_backward(points, plain, mirrored_fit(datums)) == 0
     or is_refusal(result)
-    or (shown_backward(points, rigid, mirrored_fit(datums)) == 1 and result is :doubtful)
-  claim shown_forward(points, rigid, mirrored_fit(datums)) == 0
+    or (shown_backward(points, plain, mirrored_fit(datums)) == 1 and result is :doubtful)
+  claim shown_forward(points, plain, mirrored_fit(datums)) == 0
     or result is :not_mirrored
-    or (shown_forward(points, rigid, mirrored_fit(datums)) == 1 and result is :doubtful)
+    or (shown_forward(points, plain, mirrored_fit(datums)) == 1 and result is :doubtful)
   claim if result is :shown_by_other_points(count) {
-    count == favoring_count(points, datums, rigid)
+    count == favoring_count(points, datums, plain)
   }
 
-  claim if mirrored_is_far_closer(points, rigid, mirrored_fit(datums)) {
+  claim if mirrored_is_far_closer(points, plain, mirrored_fit(datums)) {
     result is not :not_mirrored
   }
 
-  claim if rigid_is_far_closer(points, rigid, mirrored_fit(datums)) { not is_refusal(result) }
+  claim if plain_is_far_closer(points, plain, mirrored_fit(datums)) { not is_refusal(result) }
 
   mirrored = mirrored_fit(datums)
   if not mirrored.is_unique { return :not_mirrored }  // An arbitrary fit is no evidence.
 
   gaps = points.map(point => Gaps {
     weight: point.weight,
-    rigid: (rigid.apply(point.measured) - point.reference).length(),
+    plain: (plain.apply(point.measured) - point.reference).length(),
     mirrored: (mirrored.movement.apply(reversed(point.measured)) - point.reference).length(),
   })
 
   prove every i in 0..points.size {
-    identical(gaps[i].rigid, gap_after(rigid, points[i]))
+    identical(gaps[i].plain, gap_after(plain, points[i]))
       and identical(gaps[i].mirrored, mirrored_gap_after(mirrored.movement, points[i]))
       and identical(gaps[i].weight, points[i].weight)
   }
 
-  proof when_a_gap_stands_out(points, rigid, mirrored, gaps)
-  prove gaps.count(gap => gap.rigid > 100.0) >= far_count(points, rigid)
-  prove if datums_fit(points, rigid) {
-    gaps.count(gap => gap.rigid > 100.0) == far_count(points, rigid)
+  proof when_a_gap_stands_out(points, plain, mirrored, gaps)
+  prove gaps.count(gap => gap.plain > 100.0) >= far_count(points, plain)
+  prove if datums_fit(points, plain) {
+    gaps.count(gap => gap.plain > 100.0) == far_count(points, plain)
   }
 
-  prove gaps.count(gap => gap.weight is none and gap.rigid > 200.0)
-    == points.count(point => point.weight is none and gap_after(rigid, point) > 200.0)
+  prove gaps.count(gap => gap.weight is none and gap.plain > 200.0)
+    == points.count(point => point.weight is none and gap_after(plain, point) > 200.0)
   prove gaps.count(gap => gap.weight is none and gap.mirrored > 200.0) == points.count(
     point => point.weight is none and mirrored_gap_after(mirrored.movement, point) > 200.0
   )
 
   prove if share_a_plane(datums) {
-    in_favor_count(gaps.filter(gap => not gap.is_datum())) == favoring_count(points, datums, rigid)
+    in_favor_count(gaps.filter(gap => not gap.is_datum())) == favoring_count(points, datums, plain)
   }
 
   prove if not share_a_plane(datums) {
-    in_favor_count(gaps) == favoring_count(points, datums, rigid)
+    in_favor_count(gaps) == favoring_count(points, datums, plain)
   }
 
   voted = if share_a_plane(datums) { flat_verdict(gaps) } else { overrule(judge(gaps), gaps) }
@@ -111,7 +111,7 @@ pub fn verdict(points: [Point], datums: [Datum], rigid: Movement) -> Verdict {
 // fit is far closer, the verdict is only a warning.
 fn heed_largest_gaps(voted: Verdict, gaps: [Gaps]) -> Verdict {
   claim identical(result, voted) or result is :doubtful
-  claim if voted is :not_mirrored { (result is :doubtful) == rigid_gap_stands_out(gaps) }
+  claim if voted is :not_mirrored { (result is :doubtful) == plain_gap_stands_out(gaps) }
   claim if is_refusal(voted) { (result is :doubtful) == mirrored_gap_stands_out(gaps) }
 
   is_contradicted = match voted {
@@ -126,32 +126,32 @@ fn heed_largest_gaps(voted: Verdict, gaps: [Gaps]) -> Verdict {
 
 // Compares the largest gap that each fit leaves, which may be at different points.
 fn largest_gaps_favor_mirror(gaps: [Gaps]) -> Bool {
-  claim result == rigid_gap_stands_out(gaps)
+  claim result == plain_gap_stands_out(gaps)
 
   var needed = huge_gap
   for at, gap in gaps {
     invariant every worst in gaps {
-      (worst.rigid > needed)
-        == (worst.rigid > 200.0 and every i in 0..at { gaps[i].mirrored * 3.0 < worst.rigid })
+      (worst.plain > needed)
+        == (worst.plain > 200.0 and every i in 0..at { gaps[i].mirrored * 3.0 < worst.plain })
     }
 
     needed = max(needed, gap.mirrored * clear_ratio)
   }
 
-  gaps.any(gap => gap.rigid > needed)
+  gaps.any(gap => gap.plain > needed)
 }
 
 fn flat_verdict(gaps: [Gaps]) -> Verdict {
   claim if result is not :not_mirrored {
-    gaps.any(gap => gap.rigid > 5.0 and gap.mirrored * 3.0 < gap.rigid)
+    gaps.any(gap => gap.plain > 5.0 and gap.mirrored * 3.0 < gap.plain)
   }
 
   claim if is_refusal(result) {
-    gaps.count(gap => gap.weight is none and gap.rigid > 100.0) >= 2
+    gaps.count(gap => gap.weight is none and gap.plain > 100.0) >= 2
   }
 
   claim if gaps.all(gap => gap.mirrored <= 5.0)
-      and gaps.count(gap => gap.weight is none and gap.rigid > 100.0) >= 2 {
+      and gaps.count(gap => gap.weight is none and gap.plain > 100.0) >= 2 {
     is_refusal(result)
   }
 
@@ -159,10 +159,10 @@ fn flat_verdict(gaps: [Gaps]) -> Verdict {
   claim counts_all_in_favor(gaps.filter(gap => not gap.is_datum()), result)
 
   others = gaps.filter(gap => not gap.is_datum())
-  prove others.count(gap => gap.rigid > 100.0)
-    == gaps.count(gap => gap.weight is none and gap.rigid > 100.0)
-  prove others.count(gap => gap.weight is none and gap.rigid > 200.0)
-    == gaps.count(gap => gap.weight is none and gap.rigid > 200.0)
+  prove others.count(gap => gap.plain > 100.0)
+    == gaps.count(gap => gap.weight is none and gap.plain > 100.0)
+  prove others.count(gap => gap.weight is none and gap.plain > 200.0)
+    == gaps.count(gap => gap.weight is none and gap.plain > 200.0)
   prove others.count(gap => gap.weight is none and gap.mirrored > 200.0)
     == gaps.count(gap => gap.weight is none and gap.mirrored > 200.0)
   overrule(judge_flat(gaps), others)
@@ -186,57 +186,57 @@ fn reversed(v: Vector) -> Vector { vec3(-v.x, v.y, v.z) }
 
 fn judge(gaps: [Gaps]) -> Verdict {
   // A frame whose points are all within 5 mm is never called a mirror image.
-  claim if gaps.all(gap => gap.rigid <= 5.0) { result is :not_mirrored }
+  claim if gaps.all(gap => gap.plain <= 5.0) { result is :not_mirrored }
 
   // However one point is bent, that alone isn't enough to refuse a frame whose datums fit.
-  claim if result is :shown_by_other_points(_) { gaps.count(gap => gap.rigid > 100.0) >= 2 }
+  claim if result is :shown_by_other_points(_) { gaps.count(gap => gap.plain > 100.0) >= 2 }
 
   // It's never even suspected unless it would cut some point's gap to under a third.
   claim if result is not :not_mirrored {
-    gaps.any(gap => gap.rigid > 5.0 and gap.mirrored * 3.0 < gap.rigid)
+    gaps.any(gap => gap.plain > 5.0 and gap.mirrored * 3.0 < gap.plain)
   }
 
   claim if result is :shown_by_datums(_) {
-    gaps.any(gap => gap.weight is not none and gap.rigid > 5.0 and gap.mirrored * 3.0 < gap.rigid)
+    gaps.any(gap => gap.weight is not none and gap.plain > 5.0 and gap.mirrored * 3.0 < gap.plain)
   }
 
   // A mirror image that explains the datums, or else the whole frame, is always judged to be one.
-  claim if gaps.all(gap => gap.weight is none or (gap.mirrored <= 5.0 and not gap.rigid.is_nan()))
-      and gaps.any(gap => gap.weight is not none and gap.rigid > 15.0) {
+  claim if gaps.all(gap => gap.weight is none or (gap.mirrored <= 5.0 and not gap.plain.is_nan()))
+      and gaps.any(gap => gap.weight is not none and gap.plain > 15.0) {
     result is :shown_by_datums(_)
   }
 
-  claim if gaps.all(gap => gap.mirrored <= 5.0) and gaps.count(gap => gap.rigid > 100.0) >= 2 {
+  claim if gaps.all(gap => gap.mirrored <= 5.0) and gaps.count(gap => gap.plain > 100.0) >= 2 {
     is_refusal(result)
   }
 
   claim counts_all_in_favor(gaps, result)
 
-  rigid = datum_misfit(gaps, gap => gap.rigid)
+  plain = datum_misfit(gaps, gap => gap.plain)
   mirrored = datum_misfit(gaps, gap => gap.mirrored)
   spec datums_match =
-    gaps.all(gap => gap.weight is none or (gap.mirrored <= 5.0 and not gap.rigid.is_nan()))
+    gaps.all(gap => gap.weight is none or (gap.mirrored <= 5.0 and not gap.plain.is_nan()))
   prove if datums_match { mirrored.worst <= 5.0 }
-  prove if datums_match { not rigid.worst.is_nan() }
-  prove if datums_match and gaps.any(gap => gap.weight is not none and gap.rigid > 15.0) {
-    rigid.worst > 15.0
+  prove if datums_match { not plain.worst.is_nan() }
+  prove if datums_match and gaps.any(gap => gap.weight is not none and gap.plain > 15.0) {
+    plain.worst > 15.0
   }
 
   prove every gap in gaps {
-    if gap.mirrored <= 5.0 and gap.rigid > 15.0 { gap.favors_mirror() }
+    if gap.mirrored <= 5.0 and gap.plain > 15.0 { gap.favors_mirror() }
   }
 
   prove every gap in gaps {
-    if gap.mirrored <= 5.0 { not gap.favors_rigid() }
+    if gap.mirrored <= 5.0 { not gap.favors_plain() }
   }
 
   // Some datum has to favor a fit by itself. Otherwise noise could decide the weighted measure.
   in_favor = gaps.filter(gap => gap.is_datum() and gap.favors_mirror())
-  if mirrored.is_clearly_below(rigid) and in_favor.max_by(gap => gap.rigid) is some(plainest) {
-    return :shown_by_datums(Evidence { rigid: plainest.rigid, mirrored: plainest.mirrored })
+  if mirrored.is_clearly_below(plain) and in_favor.max_by(gap => gap.plain) is some(plainest) {
+    return :shown_by_datums(Evidence { plain: plainest.plain, mirrored: plainest.mirrored })
   }
 
-  if rigid.is_clearly_below(mirrored) and gaps.any(gap => gap.is_datum() and gap.favors_rigid()) {
+  if plain.is_clearly_below(mirrored) and gaps.any(gap => gap.is_datum() and gap.favors_plain()) {
     return :not_mirrored
   }
 
@@ -248,23 +248,23 @@ fn judge(gaps: [Gaps]) -> Verdict {
 fn judge_flat(gaps: [Gaps]) -> Verdict {
   claim result is not :shown_by_datums(_)
   claim if result is not :not_mirrored {
-    gaps.any(gap => gap.rigid > 5.0 and gap.mirrored * 3.0 < gap.rigid)
+    gaps.any(gap => gap.plain > 5.0 and gap.mirrored * 3.0 < gap.plain)
   }
 
   claim if is_refusal(result) {
-    gaps.count(gap => gap.weight is none and gap.rigid > 100.0) >= 2
+    gaps.count(gap => gap.weight is none and gap.plain > 100.0) >= 2
   }
 
   claim if gaps.all(gap => gap.mirrored <= 5.0)
-      and gaps.count(gap => gap.weight is none and gap.rigid > 100.0) >= 2 {
+      and gaps.count(gap => gap.weight is none and gap.plain > 100.0) >= 2 {
     is_refusal(result)
   }
 
   claim counts_all_in_favor(gaps.filter(gap => not gap.is_datum()), result)
 
   others = gaps.filter(gap => not gap.is_datum())
-  prove others.count(gap => gap.rigid > 100.0)
-    == gaps.count(gap => gap.weight is none and gap.rigid > 100.0)
+  prove others.count(gap => gap.plain > 100.0)
+    == gaps.count(gap => gap.weight is none and gap.plain > 100.0)
 
   by_others = judge_by_points(others)
   if by_others is not :not_mirrored { return by_others }
@@ -275,23 +275,23 @@ fn judge_flat(gaps: [Gaps]) -> Verdict {
 fn judge_by_points(gaps: [Gaps]) -> Verdict {
   claim result is not :shown_by_datums(_)
   claim if result is not :not_mirrored {
-    gaps.any(gap => gap.rigid > 5.0 and gap.mirrored * 3.0 < gap.rigid)
+    gaps.any(gap => gap.plain > 5.0 and gap.mirrored * 3.0 < gap.plain)
   }
 
-  claim if is_refusal(result) { gaps.count(gap => gap.rigid > 100.0) >= 2 }
-  claim if gaps.all(gap => gap.mirrored <= 5.0) and gaps.count(gap => gap.rigid > 100.0) >= 2 {
+  claim if is_refusal(result) { gaps.count(gap => gap.plain > 100.0) >= 2 }
+  claim if gaps.all(gap => gap.mirrored <= 5.0) and gaps.count(gap => gap.plain > 100.0) >= 2 {
     is_refusal(result)
   }
 
   claim counts_all_in_favor(gaps, result)
 
-  against = gaps.count(gap => gap.favors_rigid())
+  against = gaps.count(gap => gap.favors_plain())
   in_favor = gaps.filter(gap => gap.favors_mirror())
-  strongly = in_favor.count(gap => gap.rigid > large_gap)
+  strongly = in_favor.count(gap => gap.plain > large_gap)
   prove if gaps.all(gap => gap.mirrored <= 5.0) { against == 0 }
-  prove strongly == gaps.count(gap => gap.favors_mirror() and gap.rigid > 100.0)
+  prove strongly == gaps.count(gap => gap.favors_mirror() and gap.plain > 100.0)
   prove every gap in gaps {
-    if gap.mirrored <= 5.0 and gap.rigid > 100.0 { gap.favors_mirror() }
+    if gap.mirrored <= 5.0 and gap.plain > 100.0 { gap.favors_mirror() }
   }
 
   if strongly >= 2 and strongly > 2 * against { return :shown_by_other_points(in_favor.size) }
@@ -302,18 +302,18 @@ fn judge_by_points(gaps: [Gaps]) -> Verdict {
 // disagrees with them turns their verdict into a warning, and two reverse it.
 fn overrule(judged: Verdict, gaps: [Gaps]) -> Verdict {
   claim if judged is :not_mirrored and result is not :not_mirrored {
-    gaps.any(gap => gap.rigid > 5.0 and gap.mirrored * 3.0 < gap.rigid)
+    gaps.any(gap => gap.plain > 5.0 and gap.mirrored * 3.0 < gap.plain)
   }
 
   claim if is_refusal(result) and not is_refusal(judged) {
-    gaps.count(gap => gap.rigid > 100.0) >= 2
+    gaps.count(gap => gap.plain > 100.0) >= 2
   }
 
   // It takes a large gap against a refusal to lift it.
   claim if is_refusal(judged) and gaps.all(gap => gap.mirrored <= 5.0) { is_refusal(result) }
   claim if is_refusal(judged)
-      and gaps.any(gap => gap.mirrored <= 5.0 and gap.rigid > 15.0)
-      and not gaps.any(gap => gap.mirrored > 150.0 and gap.rigid * 3.0 < gap.mirrored) {
+      and gaps.any(gap => gap.mirrored <= 5.0 and gap.plain > 15.0)
+      and not gaps.any(gap => gap.mirrored > 150.0 and gap.plain * 3.0 < gap.mirrored) {
     is_refusal(result)
   }
 
@@ -321,13 +321,13 @@ fn overrule(judged: Verdict, gaps: [Gaps]) -> Verdict {
   claim if counts_all_in_favor(gaps, judged) { counts_all_in_favor(gaps, result) }
 
   exchanged = gaps.map(gap => gap.exchanged())
-  (for_mirror, for_rigid) = (decisive_for_mirror(gaps), decisive_for_mirror(exchanged))
-  prove exchanged.count(gap => gap.weight is none and gap.rigid > 200.0)
+  (for_mirror, for_plain) = (decisive_for_mirror(gaps), decisive_for_mirror(exchanged))
+  prove exchanged.count(gap => gap.weight is none and gap.plain > 200.0)
     == gaps.count(gap => gap.weight is none and gap.mirrored > 200.0)
 
-  if for_rigid >= 2 { return :not_mirrored }
+  if for_plain >= 2 { return :not_mirrored }
   if judged is :shown_by_datums(_) | :shown_by_other_points(_) {
-    return if for_rigid == 1 { :doubtful } else { judged }
+    return if for_plain == 1 { :doubtful } else { judged }
   }
 
   if for_mirror >= 2 {
@@ -340,17 +340,17 @@ fn overrule(judged: Verdict, gaps: [Gaps]) -> Verdict {
 // Counts the points that favor the mirror by a large gap, which dwarfs every gap against it. A
 // large gap against it is never dwarfed, so a sound datum well off the plane can't be overruled.
 fn decisive_for_mirror(gaps: [Gaps]) -> Int {
-  claim result >= 0 and result <= gaps.count(gap => gap.rigid > 100.0)
+  claim result >= 0 and result <= gaps.count(gap => gap.plain > 100.0)
   claim if result > 0 {
-    gaps.any(gap => gap.rigid > 5.0 and gap.mirrored * 3.0 < gap.rigid)
+    gaps.any(gap => gap.plain > 5.0 and gap.mirrored * 3.0 < gap.plain)
   }
 
   claim if gaps.all(gap => gap.mirrored <= 20.0) {
-    result >= gaps.count(gap => gap.weight is none and gap.rigid > 200.0)
+    result >= gaps.count(gap => gap.weight is none and gap.plain > 200.0)
   }
 
-  claim if result > 0 and gaps.any(gap => gap.rigid <= 5.0 and gap.mirrored > 15.0) {
-    gaps.any(gap => gap.rigid > 150.0 and gap.mirrored * 3.0 < gap.rigid)
+  claim if result > 0 and gaps.any(gap => gap.plain <= 5.0 and gap.mirrored > 15.0) {
+    gaps.any(gap => gap.plain > 150.0 and gap.mirrored * 3.0 < gap.plain)
   }
 
   var against = 0.0
@@ -358,10 +358,10 @@ fn decisive_for_mirror(gaps: [Gaps]) -> Int {
     invariant against >= 0.0
     invariant if gaps.all(other => other.mirrored <= 20.0) { against <= 20.0 }
     invariant every i in 0..at {
-      if gaps[i].favors_rigid() { gaps[i].mirrored <= against }
+      if gaps[i].favors_plain() { gaps[i].mirrored <= against }
     }
 
-    if gap.favors_rigid() { against = max(against, gap.mirrored) }
+    if gap.favors_plain() { against = max(against, gap.mirrored) }
   }
 
   if against > large_gap { return 0 }
@@ -369,20 +369,20 @@ fn decisive_for_mirror(gaps: [Gaps]) -> Int {
   prove if against <= 20.0 { needed <= 200.0 }
   prove if against > 15.0 { needed >= 150.0 }
   prove every gap in gaps {
-    if gap.rigid <= 5.0 and gap.mirrored > 15.0 { gap.favors_rigid() }
+    if gap.plain <= 5.0 and gap.mirrored > 15.0 { gap.favors_plain() }
   }
 
   prove every gap in gaps {
-    if gap.mirrored <= 20.0 and gap.rigid > 200.0 { gap.favors_mirror() }
+    if gap.mirrored <= 20.0 and gap.plain > 200.0 { gap.favors_mirror() }
   }
 
-  gaps.count(gap => gap.favors_mirror() and gap.rigid > needed)
+  gaps.count(gap => gap.favors_mirror() and gap.plain > needed)
 }
 
-fn Gaps.exchanged(self) -> Gaps { Gaps { ..self, rigid: @mirrored, mirrored: @rigid } }
+fn Gaps.exchanged(self) -> Gaps { Gaps { ..self, plain: @mirrored, mirrored: @plain } }
 fn Gaps.is_datum(self) -> Bool { @weight is not none }
-fn Gaps.favors_rigid(self) -> Bool { is_clearly_smaller(@rigid, @mirrored) }
-fn Gaps.favors_mirror(self) -> Bool { is_clearly_smaller(@mirrored, @rigid) }
+fn Gaps.favors_plain(self) -> Bool { is_clearly_smaller(@plain, @mirrored) }
+fn Gaps.favors_mirror(self) -> Bool { is_clearly_smaller(@mirrored, @plain) }
 
 fn is_clearly_smaller(gap: F64, other: F64) -> Bool {
   other > ordinary_gap and gap * clear_ratio < other
@@ -423,26 +423,26 @@ pub spec fn is_refusal(found: Verdict) -> Bool {
 // A fit that puts every point within 20 mm wins, if the other leaves two over 200 mm off. With
 // just one, the verdict may be a warning.
 spec fn follows_close_fit(gaps: [Gaps], found: Verdict) -> Bool {
-  backward = gaps.count(gap => gap.weight is none and gap.rigid > 200.0)
+  backward = gaps.count(gap => gap.weight is none and gap.plain > 200.0)
   forward = gaps.count(gap => gap.weight is none and gap.mirrored > 200.0)
   heeds_mirror = backward == 0 or is_refusal(found) or (backward == 1 and found is :doubtful)
-  heeds_rigid = forward == 0 or found is :not_mirrored or (forward == 1 and found is :doubtful)
+  heeds_plain = forward == 0 or found is :not_mirrored or (forward == 1 and found is :doubtful)
   (heeds_mirror or not gaps.all(gap => gap.mirrored <= 20.0))
-    and (heeds_rigid or not gaps.all(gap => gap.rigid <= 20.0))
+    and (heeds_plain or not gaps.all(gap => gap.plain <= 20.0))
 }
 
 // One fit leaves a gap of over 200 mm, and over three times any that the other leaves.
-spec fn rigid_gap_stands_out(gaps: [Gaps]) -> Bool {
+spec fn plain_gap_stands_out(gaps: [Gaps]) -> Bool {
   opaque
   any worst in gaps {
-    worst.rigid > 200.0 and every gap in gaps { gap.mirrored * 3.0 < worst.rigid }
+    worst.plain > 200.0 and every gap in gaps { gap.mirrored * 3.0 < worst.plain }
   }
 }
 
 spec fn mirrored_gap_stands_out(gaps: [Gaps]) -> Bool {
   opaque
   any worst in gaps {
-    worst.mirrored > 200.0 and every gap in gaps { gap.rigid * 3.0 < worst.mirrored }
+    worst.mirrored > 200.0 and every gap in gaps { gap.plain * 3.0 < worst.mirrored }
   }
 }
 
@@ -452,7 +452,7 @@ spec fn counts_all_in_favor(gaps: [Gaps], found: Verdict) -> Bool {
 }
 
 spec fn in_favor_count(gaps: [Gaps]) -> Int {
-  gaps.count(gap => gap.rigid > 5.0 and gap.mirrored * 3.0 < gap.rigid)
+  gaps.count(gap => gap.plain > 5.0 and gap.mirrored * 3.0 < gap.plain)
 }
 
 spec fn gap_after(movement: Movement, point: Point) -> F64 {
@@ -464,60 +464,60 @@ spec fn mirrored_gap_after(movement: Movement, point: Point) -> F64 {
   (movement.apply(backward) - point.reference).length()
 }
 
-pub spec fn all_fit(points: [Point], rigid: Movement) -> Bool {
-  every point in points { gap_after(rigid, point) <= 5.0 }
+pub spec fn all_fit(points: [Point], plain: Movement) -> Bool {
+  every point in points { gap_after(plain, point) <= 5.0 }
 }
 
-pub spec fn datums_fit(points: [Point], rigid: Movement) -> Bool {
-  every point in points { point.weight is none or gap_after(rigid, point) <= 5.0 }
+pub spec fn datums_fit(points: [Point], plain: Movement) -> Bool {
+  every point in points { point.weight is none or gap_after(plain, point) <= 5.0 }
 }
 
 // Counts the points that aren't datums, and are over 100 mm off.
-pub spec fn far_count(points: [Point], rigid: Movement) -> Int {
-  points.count(point => point.weight is none and gap_after(rigid, point) > 100.0)
+pub spec fn far_count(points: [Point], plain: Movement) -> Int {
+  points.count(point => point.weight is none and gap_after(plain, point) > 100.0)
 }
 
-pub spec fn explains_a_gap(points: [Point], rigid: Movement, mirrored: Fit) -> Bool {
+pub spec fn explains_a_gap(points: [Point], plain: Movement, mirrored: Fit) -> Bool {
   any point in points {
-    gap = gap_after(rigid, point)
+    gap = gap_after(plain, point)
     gap > 5.0 and mirrored_gap_after(mirrored.movement, point) * 3.0 < gap
   }
 }
 
 // Counts the points that favor the mirror. Datums that share a plane aren't among them.
-pub spec fn favoring_count(points: [Point], datums: [Datum], rigid: Movement) -> Int {
+pub spec fn favoring_count(points: [Point], datums: [Datum], plain: Movement) -> Int {
   mirrored = mirrored_fit(datums).movement
   if share_a_plane(datums) {
-    points.count(point => point.weight is none and is_explained(point, rigid, mirrored))
+    points.count(point => point.weight is none and is_explained(point, plain, mirrored))
   } else {
-    points.count(point => is_explained(point, rigid, mirrored))
+    points.count(point => is_explained(point, plain, mirrored))
   }
 }
 
-spec fn is_explained(point: Point, rigid: Movement, mirrored: Movement) -> Bool {
-  gap = gap_after(rigid, point)
+spec fn is_explained(point: Point, plain: Movement, mirrored: Movement) -> Bool {
+  gap = gap_after(plain, point)
   gap > 5.0 and mirrored_gap_after(mirrored, point) * 3.0 < gap
 }
 
-pub spec fn explains_frame(points: [Point], rigid: Movement, mirrored: Fit) -> Bool {
+pub spec fn explains_frame(points: [Point], plain: Movement, mirrored: Fit) -> Bool {
   all_match = every point in points { mirrored_gap_after(mirrored.movement, point) <= 5.0 }
-  mirrored.is_unique and all_match and far_count(points, rigid) >= 2
+  mirrored.is_unique and all_match and far_count(points, plain) >= 2
 }
 
-pub spec fn explains_datums(points: [Point], rigid: Movement, mirrored: Fit) -> Bool {
+pub spec fn explains_datums(points: [Point], plain: Movement, mirrored: Fit) -> Bool {
   datums_match = every point in points {
     point.weight is none
       or (mirrored_gap_after(mirrored.movement, point) <= 5.0
-        and not gap_after(rigid, point).is_nan())
+        and not gap_after(plain, point).is_nan())
   }
 
   has_far_datum = any point in points {
-    point.weight is not none and gap_after(rigid, point) > 15.0
+    point.weight is not none and gap_after(plain, point) > 15.0
   }
 
   is_contradicted = any point in points {
     mirrored_gap = mirrored_gap_after(mirrored.movement, point)
-    mirrored_gap > 150.0 and gap_after(rigid, point) * 3.0 < mirrored_gap
+    mirrored_gap > 150.0 and gap_after(plain, point) * 3.0 < mirrored_gap
   }
 
   mirrored.is_unique and datums_match and has_far_datum and not is_contradicted
@@ -525,15 +525,15 @@ pub spec fn explains_datums(points: [Point], rigid: Movement, mirrored: Fit) -> 
 
 // If the mirrored fit puts every point within 20 mm, counts the points that aren't datums and that
 // the plain fit leaves over 200 mm off.
-pub spec fn shown_backward(points: [Point], rigid: Movement, mirrored: Fit) -> Int {
+pub spec fn shown_backward(points: [Point], plain: Movement, mirrored: Fit) -> Int {
   all_match = every point in points { mirrored_gap_after(mirrored.movement, point) <= 20.0 }
   if not (mirrored.is_unique and all_match) { return 0 }
-  points.count(point => point.weight is none and gap_after(rigid, point) > 200.0)
+  points.count(point => point.weight is none and gap_after(plain, point) > 200.0)
 }
 
 // This is the same, with the two fits exchanged.
-pub spec fn shown_forward(points: [Point], rigid: Movement, mirrored: Fit) -> Int {
-  all_match = every point in points { gap_after(rigid, point) <= 20.0 }
+pub spec fn shown_forward(points: [Point], plain: Movement, mirrored: Fit) -> Int {
+  all_match = every point in points { gap_after(plain, point) <= 20.0 }
   if not all_match { return 0 }
   points.count(
     point => point.weight is none and mirrored_gap_after(mirrored.movement, point) > 200.0
@@ -541,36 +541,36 @@ pub spec fn shown_forward(points: [Point], rigid: Movement, mirrored: Fit) -> In
 }
 
 // The plain fit leaves a gap of over 200 mm, and over three times any that the mirrored fit leaves.
-pub spec fn mirrored_is_far_closer(points: [Point], rigid: Movement, mirrored: Fit) -> Bool {
+pub spec fn mirrored_is_far_closer(points: [Point], plain: Movement, mirrored: Fit) -> Bool {
   opaque
   mirrored.is_unique and any worst in points {
-    gap = gap_after(rigid, worst)
+    gap = gap_after(plain, worst)
     gap > 200.0
       and every point in points { mirrored_gap_after(mirrored.movement, point) * 3.0 < gap }
   }
 }
 
 // This is the same, with the two fits exchanged.
-pub spec fn rigid_is_far_closer(points: [Point], rigid: Movement, mirrored: Fit) -> Bool {
+pub spec fn plain_is_far_closer(points: [Point], plain: Movement, mirrored: Fit) -> Bool {
   opaque
   any worst in points {
     gap = mirrored_gap_after(mirrored.movement, worst)
-    gap > 200.0 and every point in points { gap_after(rigid, point) * 3.0 < gap }
+    gap > 200.0 and every point in points { gap_after(plain, point) * 3.0 < gap }
   }
 }
 
-// Says what it means for the frame if a gap stands out. It never goes against a plain mirror image.
-proof fn when_a_gap_stands_out(points: [Point], rigid: Movement, mirrored: Fit, gaps: [Gaps]) {
+// Says what it means for the frame if a gap stands out. It never goes against a clear mirror image.
+proof fn when_a_gap_stands_out(points: [Point], plain: Movement, mirrored: Fit, gaps: [Gaps]) {
   require mirrored.is_unique, gaps.size == points.size
   require every i in 0..points.size {
-    identical(gaps[i].rigid, gap_after(rigid, points[i]))
+    identical(gaps[i].plain, gap_after(plain, points[i]))
       and identical(gaps[i].mirrored, mirrored_gap_after(mirrored.movement, points[i]))
   }
 
-  claim rigid_gap_stands_out(gaps) == mirrored_is_far_closer(points, rigid, mirrored)
-  claim mirrored_gap_stands_out(gaps) == rigid_is_far_closer(points, rigid, mirrored)
-  claim if rigid_gap_stands_out(gaps) { explains_a_gap(points, rigid, mirrored) }
+  claim plain_gap_stands_out(gaps) == mirrored_is_far_closer(points, plain, mirrored)
+  claim mirrored_gap_stands_out(gaps) == plain_is_far_closer(points, plain, mirrored)
+  claim if plain_gap_stands_out(gaps) { explains_a_gap(points, plain, mirrored) }
   claim if mirrored_gap_stands_out(gaps) {
-    not explains_frame(points, rigid, mirrored) and not explains_datums(points, rigid, mirrored)
+    not explains_frame(points, plain, mirrored) and not explains_datums(points, plain, mirrored)
   }
 }

@@ -1,12 +1,12 @@
 // Each tolerance in NOTES.md is tried from both sides. alignment.tests tries whole frames.
 
-// These take a point's gap after the best fit, and then after the mirrored one.
-fn datum(rigid: F64, mirrored: F64, weight: Weight = 1.0) -> Gaps {
-  Gaps { weight, rigid, mirrored }
+// These take a point's gap after the plain fit, and then after the mirrored one.
+fn datum(plain: F64, mirrored: F64, weight: Weight = 1.0) -> Gaps {
+  Gaps { weight, plain, mirrored }
 }
 
-fn others(count: Int, rigid: F64, mirrored: F64) -> List<Gaps> {
-  List.filled(count, Gaps { weight: none, rigid, mirrored })
+fn others(count: Int, plain: F64, mirrored: F64) -> List<Gaps> {
+  List.filled(count, Gaps { weight: none, plain, mirrored })
 }
 
 // Datums that share a plane fit just as well either way.
@@ -17,7 +17,7 @@ const anchor = datum(1.0, 1.0, 1e6)
 
 test "datums are mirrored if their largest gap is cut to under a third" {
   expect judge([anchor, datum(30.0, 9.99)])
-    == :shown_by_datums(Evidence { rigid: 30.0, mirrored: 9.99 })
+    == :shown_by_datums(Evidence { plain: 30.0, mirrored: 9.99 })
   expect judge([anchor, datum(30.0, 10.0)]) == :not_mirrored
   expect judge([datum(30.0, 0.0), datum(10.0, 9.99), anchor]) is :shown_by_datums(_)
   expect judge([datum(30.0, 0.0), datum(10.0, 10.0), anchor]) == :doubtful
@@ -28,7 +28,7 @@ test "datums are mirrored if their weighted root mean square is cut to under a t
   scale: F64 = each(1e-6, 1.0, 1e9)
   explained = datum(30.0, 0.0, scale)
   expect judge([explained, datum(60.0, 60.0, scale / 32.1)])
-    == :shown_by_datums(Evidence { rigid: 30.0, mirrored: 0.0 })
+    == :shown_by_datums(Evidence { plain: 30.0, mirrored: 0.0 })
   expect judge([explained, datum(60.0, 60.0, scale / 31.9)]) == :doubtful
 }
 
@@ -55,7 +55,7 @@ test "a datum that's as far off either way doesn't make smaller gaps count" {
 
 test "other points can't outvote datums that are clearly mirrored" {
   expect judge(others(9, 0.0, 900.0) + [datum(30.0, 0.0)])
-    == :shown_by_datums(Evidence { rigid: 30.0, mirrored: 0.0 })
+    == :shown_by_datums(Evidence { plain: 30.0, mirrored: 0.0 })
 }
 
 test "other points only get a vote if the datums don't clearly favor the plain fit" {
@@ -122,8 +122,8 @@ test "no point is decisive if a gap against it is over 100 mm" {
   expect decisive_for_mirror([datum(0.0, 100.01)] + others(2, 7000.0, 2000.0)) == 0
 }
 
-fn overruled(judged: Verdict, for_mirror: Int, for_rigid: Int) -> Verdict {
-  overrule(judged, others(for_mirror, 900.0, 0.0) + others(for_rigid, 0.0, 900.0))
+fn overruled(judged: Verdict, for_mirror: Int, for_plain: Int) -> Verdict {
+  overrule(judged, others(for_mirror, 900.0, 0.0) + others(for_plain, 0.0, 900.0))
 }
 
 // One decisive point that disagrees gets a warning, and two win. Equal ones cancel.
@@ -142,10 +142,10 @@ test overruled {
 }
 
 // The two fits leave their largest gaps at different points, one of them a datum.
-fn heeded(voted: Verdict, largest_rigid: F64, largest_mirrored: F64) -> Verdict {
+fn heeded(voted: Verdict, largest_plain: F64, largest_mirrored: F64) -> Verdict {
   heed_largest_gaps(
     voted,
-    flat + [datum(largest_rigid, 0.0)] + others(1, 0.0, largest_mirrored) + flat,
+    flat + [datum(largest_plain, 0.0)] + others(1, 0.0, largest_mirrored) + flat,
   )
 }
 

@@ -152,7 +152,7 @@ pub fn explain(refusal: Refusal) -> Text {
       """
     :mirrored_datums(evidence) => """
       the measured datums are a mirror image of the reference, which no turn or shift can undo.
-      The best fit leaves a datum {fixed(evidence.rigid)} mm off, but mirrored it's only {fixed(evidence.mirrored)} mm off.
+      The best fit leaves a datum {fixed(evidence.plain)} mm off, but mirrored it's only {fixed(evidence.mirrored)} mm off.
       {mirror_advice}
       """
     :mirrored_points(count) => """
