@@ -31,7 +31,7 @@ data Gaps { weight: Weight?, plain: F64, mirrored: F64 }
 // One datum's gap after each fit.
 pub type Evidence { pub readonly plain: F64, pub readonly mirrored: F64 }
   // The technician reads these as the reason for a refusal, so they have to bear it out.
-  claim @plain > 5.0 and @mirrored * 3.0 < @plain
+  claim speaks_for_mirror(@plain, @mirrored)
 
 pub type Verdict =
   | not_mirrored
@@ -142,9 +142,7 @@ fn largest_gaps_favor_mirror(gaps: [Gaps]) -> Bool {
 }
 
 fn flat_verdict(gaps: [Gaps]) -> Verdict {
-  claim if result is not :not_mirrored {
-    gaps.any(gap => gap.plain > 5.0 and gap.mirrored * 3.0 < gap.plain)
-  }
+  claim if result is not :not_mirrored { any_speaks_for_mirror(gaps) }
 
   claim if is_refusal(result) {
     gaps.count(gap => gap.weight is none and gap.plain > 100.0) >= 2
@@ -192,12 +190,10 @@ fn judge(gaps: [Gaps]) -> Verdict {
   claim if result is :shown_by_other_points(_) { gaps.count(gap => gap.plain > 100.0) >= 2 }
 
   // It's never even suspected unless it would cut some point's gap to under a third.
-  claim if result is not :not_mirrored {
-    gaps.any(gap => gap.plain > 5.0 and gap.mirrored * 3.0 < gap.plain)
-  }
+  claim if result is not :not_mirrored { any_speaks_for_mirror(gaps) }
 
   claim if result is :shown_by_datums(_) {
-    gaps.any(gap => gap.weight is not none and gap.plain > 5.0 and gap.mirrored * 3.0 < gap.plain)
+    gaps.any(gap => gap.weight is not none and speaks_for_mirror(gap.plain, gap.mirrored))
   }
 
   // A mirror image that explains the datums, or else the whole frame, is always judged to be one.
@@ -247,9 +243,7 @@ fn judge(gaps: [Gaps]) -> Verdict {
 // the other points decide, and the datums can only add a warning.
 fn judge_flat(gaps: [Gaps]) -> Verdict {
   claim result is not :shown_by_datums(_)
-  claim if result is not :not_mirrored {
-    gaps.any(gap => gap.plain > 5.0 and gap.mirrored * 3.0 < gap.plain)
-  }
+  claim if result is not :not_mirrored { any_speaks_for_mirror(gaps) }
 
   claim if is_refusal(result) {
     gaps.count(gap => gap.weight is none and gap.plain > 100.0) >= 2
@@ -274,9 +268,7 @@ fn judge_flat(gaps: [Gaps]) -> Verdict {
 // Any point may be damaged, so it takes several to refuse.
 fn judge_by_points(gaps: [Gaps]) -> Verdict {
   claim result is not :shown_by_datums(_)
-  claim if result is not :not_mirrored {
-    gaps.any(gap => gap.plain > 5.0 and gap.mirrored * 3.0 < gap.plain)
-  }
+  claim if result is not :not_mirrored { any_speaks_for_mirror(gaps) }
 
   claim if is_refusal(result) { gaps.count(gap => gap.plain > 100.0) >= 2 }
   claim if gaps.all(gap => gap.mirrored <= 5.0) and gaps.count(gap => gap.plain > 100.0) >= 2 {
@@ -301,9 +293,7 @@ fn judge_by_points(gaps: [Gaps]) -> Verdict {
 // The judges above give a few millimeters the same say as a meter. So one decisive point that
 // disagrees with them turns their verdict into a warning, and two reverse it.
 fn overrule(judged: Verdict, gaps: [Gaps]) -> Verdict {
-  claim if judged is :not_mirrored and result is not :not_mirrored {
-    gaps.any(gap => gap.plain > 5.0 and gap.mirrored * 3.0 < gap.plain)
-  }
+  claim if judged is :not_mirrored and result is not :not_mirrored { any_speaks_for_mirror(gaps) }
 
   claim if is_refusal(result) and not is_refusal(judged) {
     gaps.count(gap => gap.plain > 100.0) >= 2
@@ -341,9 +331,7 @@ fn overrule(judged: Verdict, gaps: [Gaps]) -> Verdict {
 // large gap against it is never dwarfed, so a sound datum well off the plane can't be overruled.
 fn decisive_for_mirror(gaps: [Gaps]) -> Int {
   claim result >= 0 and result <= gaps.count(gap => gap.plain > 100.0)
-  claim if result > 0 {
-    gaps.any(gap => gap.plain > 5.0 and gap.mirrored * 3.0 < gap.plain)
-  }
+  claim if result > 0 { any_speaks_for_mirror(gaps) }
 
   claim if gaps.all(gap => gap.mirrored <= 20.0) {
     result >= gaps.count(gap => gap.weight is none and gap.plain > 200.0)
@@ -420,6 +408,15 @@ pub spec fn is_refusal(found: Verdict) -> Bool {
   found is :shown_by_datums(_) | :shown_by_other_points(_)
 }
 
+// The mirrored fit cuts a gap of over 5 mm to under a third. The code has `favors_mirror` for this.
+spec fn speaks_for_mirror(plain: F64, mirrored: F64) -> Bool {
+  plain > 5.0 and mirrored * 3.0 < plain
+}
+
+spec fn any_speaks_for_mirror(gaps: [Gaps]) -> Bool {
+  gaps.any(gap => speaks_for_mirror(gap.plain, gap.mirrored))
+}
+
 // A fit that puts every point within 20 mm wins, if the other leaves two over 200 mm off. With
 // just one, the verdict may be a warning.
 spec fn follows_close_fit(gaps: [Gaps], found: Verdict) -> Bool {
@@ -452,7 +449,7 @@ spec fn counts_all_in_favor(gaps: [Gaps], found: Verdict) -> Bool {
 }
 
 spec fn in_favor_count(gaps: [Gaps]) -> Int {
-  gaps.count(gap => gap.plain > 5.0 and gap.mirrored * 3.0 < gap.plain)
+  gaps.count(gap => speaks_for_mirror(gap.plain, gap.mirrored))
 }
 
 spec fn gap_after(movement: Movement, point: Point) -> F64 {
@@ -478,10 +475,7 @@ pub spec fn far_count(points: [Point], plain: Movement) -> Int {
 }
 
 pub spec fn explains_a_gap(points: [Point], plain: Movement, mirrored: Fit) -> Bool {
-  any point in points {
-    gap = gap_after(plain, point)
-    gap > 5.0 and mirrored_gap_after(mirrored.movement, point) * 3.0 < gap
-  }
+  any point in points { is_explained(point, plain, mirrored.movement) }
 }
 
 // Counts the points that favor the mirror. Datums that share a plane aren't among them.
@@ -495,8 +489,7 @@ pub spec fn favoring_count(points: [Point], datums: [Datum], plain: Movement) ->
 }
 
 spec fn is_explained(point: Point, plain: Movement, mirrored: Movement) -> Bool {
-  gap = gap_after(plain, point)
-  gap > 5.0 and mirrored_gap_after(mirrored, point) * 3.0 < gap
+  speaks_for_mirror(gap_after(plain, point), mirrored_gap_after(mirrored, point))
 }
 
 pub spec fn explains_frame(points: [Point], plain: Movement, mirrored: Fit) -> Bool {
