@@ -2,7 +2,13 @@
 //
 // The sign of a determinant can't say: when the datums share a plane, noise decides it. So this
 // fits the measurements a second time with an axis reversed, and asks whether that's clearly
-// better.
+// better. It goes in three stages, and each can override the verdict of those before it:
+//
+// 1. A vote. The datums settle it if they clearly favor a fit, or else every point is counted. If
+//    the datums share a plane, the other points are asked in their place.
+// 2. Decisive points, whose gaps dwarf all that's against them. One that disagrees with the vote
+//    turns it into a warning, and two reverse it.
+// 3. The largest gaps. If the verdict's fit is far worse than the other, it's only a warning.
 import vectors { vec3 }
 import ./cloud { Weight }
 import ./fit { Datum, Fit }
@@ -95,33 +101,30 @@ pub fn verdict(points: [Point], datums: [Datum], plain: Movement) -> Verdict {
     point => point.weight is none and mirrored_gap_after(mirrored.movement, point) > 200.0
   )
 
-  prove if share_a_plane(datums) {
-    in_favor_count(gaps.filter(gap => not gap.is_datum())) == favoring_count(points, datums, plain)
-  }
+  is_flat = share_a_plane(datums)
+  voters: [Gaps] = if is_flat { gaps.filter(gap => not gap.is_datum()) } else { gaps }
+  prove in_favor_count(voters) == favoring_count(points, datums, plain) by { cases is_flat }
 
-  prove if not share_a_plane(datums) {
-    in_favor_count(gaps) == favoring_count(points, datums, plain)
-  }
-
-  voted = if share_a_plane(datums) { flat_verdict(gaps) } else { overrule(judge(gaps), gaps) }
-  heed_largest_gaps(voted, gaps)
+  voted = if is_flat { first_ask_other_points(voters, gaps) } else { first_ask_datums(gaps) }
+  revised = then_heed_decisive_points(voted, voters)
+  finally_heed_largest_gaps(revised, gaps)
 }
 
 // Heavy damage can win the vote for a fit that leaves a sound point a meter off. So if the other
 // fit is far closer, the verdict is only a warning.
-fn heed_largest_gaps(voted: Verdict, gaps: [Gaps]) -> Verdict {
-  claim identical(result, voted) or result is :doubtful
-  claim if voted is :not_mirrored { (result is :doubtful) == plain_gap_stands_out(gaps) }
-  claim if is_refusal(voted) { (result is :doubtful) == mirrored_gap_stands_out(gaps) }
+fn finally_heed_largest_gaps(revised: Verdict, gaps: [Gaps]) -> Verdict {
+  claim identical(result, revised) or result is :doubtful
+  claim if revised is :not_mirrored { (result is :doubtful) == plain_gap_stands_out(gaps) }
+  claim if is_refusal(revised) { (result is :doubtful) == mirrored_gap_stands_out(gaps) }
 
-  is_contradicted = match voted {
+  is_contradicted = match revised {
     :not_mirrored => largest_gaps_favor_mirror(gaps)
     :doubtful => false
     :shown_by_datums(_) | :shown_by_other_points(_) =>
       largest_gaps_favor_mirror(gaps.map(gap => gap.exchanged()))
   }
 
-  if is_contradicted { :doubtful } else { voted }
+  if is_contradicted { :doubtful } else { revised }
 }
 
 // Compares the largest gap that each fit leaves, which may be at different points.
@@ -141,31 +144,6 @@ fn largest_gaps_favor_mirror(gaps: [Gaps]) -> Bool {
   gaps.any(gap => gap.plain > needed)
 }
 
-fn flat_verdict(gaps: [Gaps]) -> Verdict {
-  claim if result is not :not_mirrored { any_speaks_for_mirror(gaps) }
-
-  claim if is_refusal(result) {
-    gaps.count(gap => gap.weight is none and gap.plain > 100.0) >= 2
-  }
-
-  claim if gaps.all(gap => gap.mirrored <= 5.0)
-      and gaps.count(gap => gap.weight is none and gap.plain > 100.0) >= 2 {
-    is_refusal(result)
-  }
-
-  claim follows_close_fit(gaps, result)
-  claim counts_all_in_favor(gaps.filter(gap => not gap.is_datum()), result)
-
-  others = gaps.filter(gap => not gap.is_datum())
-  prove others.count(gap => gap.plain > 100.0)
-    == gaps.count(gap => gap.weight is none and gap.plain > 100.0)
-  prove others.count(gap => gap.weight is none and gap.plain > 200.0)
-    == gaps.count(gap => gap.weight is none and gap.plain > 200.0)
-  prove others.count(gap => gap.weight is none and gap.mirrored > 200.0)
-    == gaps.count(gap => gap.weight is none and gap.mirrored > 200.0)
-  overrule(judge_flat(gaps), others)
-}
-
 // Such datums are within an ordinary gap of their own mirror image, so their errors could make them
 // favor either fit. The weights are left out, since uneven ones only magnify those errors.
 pub fn share_a_plane(datums: [Datum]) -> Bool {
@@ -182,10 +160,7 @@ pub fn mirrored_fit(datums: [Datum]) -> Fit {
 // Any axis will do, since all mirror images are rotations of one another.
 fn reversed(v: Vector) -> Vector { vec3(-v.x, v.y, v.z) }
 
-fn judge(gaps: [Gaps]) -> Verdict {
-  // A frame whose points are all within 5 mm is never called a mirror image.
-  claim if gaps.all(gap => gap.plain <= 5.0) { result is :not_mirrored }
-
+fn first_ask_datums(gaps: [Gaps]) -> Verdict {
   // However one point is bent, that alone isn't enough to refuse a frame whose datums fit.
   claim if result is :shown_by_other_points(_) { gaps.count(gap => gap.plain > 100.0) >= 2 }
 
@@ -236,37 +211,30 @@ fn judge(gaps: [Gaps]) -> Verdict {
     return :not_mirrored
   }
 
-  judge_by_points(gaps)
+  count_votes(gaps)
 }
 
 // Datums that share a plane fit about as well with an axis backward, by turning the frame over. So
 // the other points decide, and the datums can only add a warning.
-fn judge_flat(gaps: [Gaps]) -> Verdict {
+fn first_ask_other_points(others: [Gaps], gaps: [Gaps]) -> Verdict {
+  proved require identical(others, gaps.filter(gap => gap.weight is none))
+
   claim result is not :shown_by_datums(_)
   claim if result is not :not_mirrored { any_speaks_for_mirror(gaps) }
-
-  claim if is_refusal(result) {
-    gaps.count(gap => gap.weight is none and gap.plain > 100.0) >= 2
-  }
-
-  claim if gaps.all(gap => gap.mirrored <= 5.0)
-      and gaps.count(gap => gap.weight is none and gap.plain > 100.0) >= 2 {
+  claim if is_refusal(result) { others.count(gap => gap.plain > 100.0) >= 2 }
+  claim if gaps.all(gap => gap.mirrored <= 5.0) and others.count(gap => gap.plain > 100.0) >= 2 {
     is_refusal(result)
   }
 
-  claim counts_all_in_favor(gaps.filter(gap => not gap.is_datum()), result)
+  claim counts_all_in_favor(others, result)
 
-  others = gaps.filter(gap => not gap.is_datum())
-  prove others.count(gap => gap.plain > 100.0)
-    == gaps.count(gap => gap.weight is none and gap.plain > 100.0)
-
-  by_others = judge_by_points(others)
+  by_others = count_votes(others)
   if by_others is not :not_mirrored { return by_others }
-  if judge_by_points(gaps) is :not_mirrored { :not_mirrored } else { :doubtful }
+  if count_votes(gaps) is :not_mirrored { :not_mirrored } else { :doubtful }
 }
 
 // Any point may be damaged, so it takes several to refuse.
-fn judge_by_points(gaps: [Gaps]) -> Verdict {
+fn count_votes(gaps: [Gaps]) -> Verdict {
   claim result is not :shown_by_datums(_)
   claim if result is not :not_mirrored { any_speaks_for_mirror(gaps) }
 
@@ -290,25 +258,25 @@ fn judge_by_points(gaps: [Gaps]) -> Verdict {
   if in_favor.size > against { :doubtful } else { :not_mirrored }
 }
 
-// The judges above give a few millimeters the same say as a meter. So one decisive point that
-// disagrees with them turns their verdict into a warning, and two reverse it.
-fn overrule(judged: Verdict, gaps: [Gaps]) -> Verdict {
-  claim if judged is :not_mirrored and result is not :not_mirrored { any_speaks_for_mirror(gaps) }
+// The vote gives a few millimeters the same say as a meter. So one decisive point that disagrees
+// with it turns its verdict into a warning, and two reverse it.
+fn then_heed_decisive_points(voted: Verdict, gaps: [Gaps]) -> Verdict {
+  claim if voted is :not_mirrored and result is not :not_mirrored { any_speaks_for_mirror(gaps) }
 
-  claim if is_refusal(result) and not is_refusal(judged) {
+  claim if is_refusal(result) and not is_refusal(voted) {
     gaps.count(gap => gap.plain > 100.0) >= 2
   }
 
   // It takes a large gap against a refusal to lift it.
-  claim if is_refusal(judged) and gaps.all(gap => gap.mirrored <= 5.0) { is_refusal(result) }
-  claim if is_refusal(judged)
+  claim if is_refusal(voted) and gaps.all(gap => gap.mirrored <= 5.0) { is_refusal(result) }
+  claim if is_refusal(voted)
       and gaps.any(gap => gap.mirrored <= 5.0 and gap.plain > 15.0)
       and not gaps.any(gap => gap.mirrored > 150.0 and gap.plain * 3.0 < gap.mirrored) {
     is_refusal(result)
   }
 
   claim follows_close_fit(gaps, result)
-  claim if counts_all_in_favor(gaps, judged) { counts_all_in_favor(gaps, result) }
+  claim if counts_all_in_favor(gaps, voted) { counts_all_in_favor(gaps, result) }
 
   exchanged = gaps.map(gap => gap.exchanged())
   (for_mirror, for_plain) = (decisive_for_mirror(gaps), decisive_for_mirror(exchanged))
@@ -316,15 +284,15 @@ fn overrule(judged: Verdict, gaps: [Gaps]) -> Verdict {
     == gaps.count(gap => gap.weight is none and gap.mirrored > 200.0)
 
   if for_plain >= 2 { return :not_mirrored }
-  if judged is :shown_by_datums(_) | :shown_by_other_points(_) {
-    return if for_plain == 1 { :doubtful } else { judged }
+  if voted is :shown_by_datums(_) | :shown_by_other_points(_) {
+    return if for_plain == 1 { :doubtful } else { voted }
   }
 
   if for_mirror >= 2 {
     return :shown_by_other_points(gaps.count(gap => gap.favors_mirror()))
   }
 
-  if for_mirror == 1 { :doubtful } else { judged }
+  if for_mirror == 1 { :doubtful } else { voted }
 }
 
 // Counts the points that favor the mirror by a large gap, which dwarfs every gap against it. A

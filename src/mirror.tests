@@ -16,74 +16,79 @@ const flat = List.filled(3, datum(1.0, 1.0))
 const anchor = datum(1.0, 1.0, 1e6)
 
 test "datums are mirrored if their largest gap is cut to under a third" {
-  expect judge([anchor, datum(30.0, 9.99)])
+  expect first_ask_datums([anchor, datum(30.0, 9.99)])
     == :shown_by_datums(Evidence { plain: 30.0, mirrored: 9.99 })
-  expect judge([anchor, datum(30.0, 10.0)]) == :not_mirrored
-  expect judge([datum(30.0, 0.0), datum(10.0, 9.99), anchor]) is :shown_by_datums(_)
-  expect judge([datum(30.0, 0.0), datum(10.0, 10.0), anchor]) == :doubtful
+  expect first_ask_datums([anchor, datum(30.0, 10.0)]) == :not_mirrored
+  expect first_ask_datums([datum(30.0, 0.0), datum(10.0, 9.99), anchor]) is :shown_by_datums(_)
+  expect first_ask_datums([datum(30.0, 0.0), datum(10.0, 10.0), anchor]) == :doubtful
 }
 
 test "datums are mirrored if their weighted root mean square is cut to under a third" {
   // At a relative weight of 1/32, the sums of squares are 900 + 112.5 and 112.5, or nine to one.
   scale: F64 = each(1e-6, 1.0, 1e9)
   explained = datum(30.0, 0.0, scale)
-  expect judge([explained, datum(60.0, 60.0, scale / 32.1)])
+  expect first_ask_datums([explained, datum(60.0, 60.0, scale / 32.1)])
     == :shown_by_datums(Evidence { plain: 30.0, mirrored: 0.0 })
-  expect judge([explained, datum(60.0, 60.0, scale / 31.9)]) == :doubtful
+  expect first_ask_datums([explained, datum(60.0, 60.0, scale / 31.9)]) == :doubtful
 }
 
 // The two roots are exactly 24 and 8.
-expect judge([datum(16.0, 0.0, 2.0), datum(32.0, 32.0, 0.0625)]) == :doubtful
+expect first_ask_datums([datum(16.0, 0.0, 2.0), datum(32.0, 32.0, 0.0625)]) == :doubtful
 
 test "a gap is only evidence if it's over 5 mm" {
-  expect judge([datum(5.0, 0.0)]) == :not_mirrored
-  expect judge([datum(5.01, 0.0)]) is :shown_by_datums(_)
-  expect judge(flat + others(1, 5.0, 0.0)) == :not_mirrored
-  expect judge(flat + others(1, 5.01, 0.0)) == :doubtful
+  expect first_ask_datums([datum(5.0, 0.0)]) == :not_mirrored
+  expect first_ask_datums([datum(5.01, 0.0)]) is :shown_by_datums(_)
+  expect first_ask_datums(flat + others(1, 5.0, 0.0)) == :not_mirrored
+  expect first_ask_datums(flat + others(1, 5.01, 0.0)) == :doubtful
 }
 
 test "a datum that's as far off either way doesn't make smaller gaps count" {
   sloppy = datum(6.0, 6.0, 1e-6)
-  expect judge([datum(5.0, 0.0), sloppy]) == :not_mirrored
-  expect judge([datum(5.0, 0.0), sloppy] + others(1, 50.0, 0.0)) == :doubtful
-  expect judge([datum(5.01, 0.0), sloppy]) is :shown_by_datums(_)
-  expect judge([datum(0.0, 5.0), sloppy] + others(2, 900.0, 0.0)) == :shown_by_other_points(2)
-  expect judge([datum(0.0, 5.01), sloppy] + others(2, 900.0, 0.0)) == :not_mirrored
-  expect judge([datum(0.0, 5.0), sloppy] + others(3, 900.0, 0.0) + others(1, 0.0, 50.0))
+  expect first_ask_datums([datum(5.0, 0.0), sloppy]) == :not_mirrored
+  expect first_ask_datums([datum(5.0, 0.0), sloppy] + others(1, 50.0, 0.0)) == :doubtful
+  expect first_ask_datums([datum(5.01, 0.0), sloppy]) is :shown_by_datums(_)
+  expect first_ask_datums([datum(0.0, 5.0), sloppy] + others(2, 900.0, 0.0))
+    == :shown_by_other_points(2)
+  expect first_ask_datums([datum(0.0, 5.01), sloppy] + others(2, 900.0, 0.0)) == :not_mirrored
+  expect first_ask_datums([datum(0.0, 5.0), sloppy] + others(3, 900.0, 0.0) + others(1, 0.0, 50.0))
     == :shown_by_other_points(3)
 }
 
 test "other points can't outvote datums that are clearly mirrored" {
-  expect judge(others(9, 0.0, 900.0) + [datum(30.0, 0.0)])
+  expect first_ask_datums(others(9, 0.0, 900.0) + [datum(30.0, 0.0)])
     == :shown_by_datums(Evidence { plain: 30.0, mirrored: 0.0 })
 }
 
 test "other points only get a vote if the datums don't clearly favor the plain fit" {
   mirrored = others(9, 900.0, 0.0)
-  expect judge([anchor, datum(9.99, 30.0)] + mirrored) == :not_mirrored
-  expect judge([anchor, datum(10.0, 30.0)] + mirrored) == :shown_by_other_points(9)
-  expect judge([datum(0.0, 30.0), datum(60.0, 60.0, 1.0 / 32.1)] + mirrored) == :not_mirrored
-  expect judge([datum(0.0, 30.0), datum(60.0, 60.0, 1.0 / 31.9)] + mirrored)
+  expect first_ask_datums([anchor, datum(9.99, 30.0)] + mirrored) == :not_mirrored
+  expect first_ask_datums([anchor, datum(10.0, 30.0)] + mirrored) == :shown_by_other_points(9)
+  expect first_ask_datums([datum(0.0, 30.0), datum(60.0, 60.0, 1.0 / 32.1)] + mirrored)
+    == :not_mirrored
+  expect first_ask_datums([datum(0.0, 30.0), datum(60.0, 60.0, 1.0 / 31.9)] + mirrored)
     == :shown_by_other_points(9)
-  expect judge([datum(0.0, 5.01)] + mirrored) == :not_mirrored
-  expect judge([datum(0.0, 5.0)] + mirrored) == :shown_by_other_points(9)
+  expect first_ask_datums([datum(0.0, 5.01)] + mirrored) == :not_mirrored
+  expect first_ask_datums([datum(0.0, 5.0)] + mirrored) == :shown_by_other_points(9)
 }
 
 test "a point favors a fit if the other leaves it over three times as far" {
-  expect judge(flat + others(2, 300.0, 99.9)) == :shown_by_other_points(2)
-  expect judge(flat + others(2, 300.0, 100.0)) == :not_mirrored
-  expect judge(flat + others(2, 900.0, 0.0) + others(2, 99.9, 300.0)) == :not_mirrored
-  expect judge(flat + others(2, 900.0, 0.0) + others(2, 100.0, 300.0)) == :shown_by_other_points(2)
+  expect first_ask_datums(flat + others(2, 300.0, 99.9)) == :shown_by_other_points(2)
+  expect first_ask_datums(flat + others(2, 300.0, 100.0)) == :not_mirrored
+  expect first_ask_datums(flat + others(2, 900.0, 0.0) + others(2, 99.9, 300.0)) == :not_mirrored
+  expect first_ask_datums(flat + others(2, 900.0, 0.0) + others(2, 100.0, 300.0))
+    == :shown_by_other_points(2)
 }
 
 test "a refusal takes two points that are over 100 mm off" {
-  expect judge(flat + others(2, 100.01, 0.0)) == :shown_by_other_points(2)
-  expect judge(flat + others(1, 100.01, 0.0) + others(9, 100.0, 0.0)) == :doubtful
+  expect first_ask_datums(flat + others(2, 100.01, 0.0)) == :shown_by_other_points(2)
+  expect first_ask_datums(flat + others(1, 100.01, 0.0) + others(9, 100.0, 0.0)) == :doubtful
 }
 
 // `far` and `near` favor the mirror, from over and under 100 mm.
 fn vote(far: Int, near: Int, against: Int) -> Verdict {
-  judge(flat + others(far, 900.0, 0.0) + others(near, 50.0, 0.0) + others(against, 0.0, 50.0))
+  first_ask_datums(
+    flat + others(far, 900.0, 0.0) + others(near, 50.0, 0.0) + others(against, 0.0, 50.0)
+  )
 }
 
 // A refusal takes more than two to one, and a warning takes a majority.
@@ -99,11 +104,15 @@ test vote {
   0, 0, 0     => :not_mirrored
 }
 
+fn flat_vote(datums: [Gaps], rest: [Gaps]) -> Verdict {
+  first_ask_other_points(rest, copy datums + rest)
+}
+
 test "datums that share a plane can cause a warning, but never cause or prevent a refusal" {
-  expect judge_flat(List.filled(3, datum(900.0, 0.0))) == :doubtful
-  expect judge_flat([datum(900.0, 0.0)] + others(1, 0.0, 50.0)) == :not_mirrored
-  expect judge_flat(List.filled(3, datum(0.0, 900.0)) + others(1, 50.0, 0.0)) == :doubtful
-  expect judge_flat(List.filled(3, datum(0.0, 900.0)) + others(2, 900.0, 0.0))
+  expect flat_vote(List.filled(3, datum(900.0, 0.0)), []) == :doubtful
+  expect flat_vote([datum(900.0, 0.0)], others(1, 0.0, 50.0)) == :not_mirrored
+  expect flat_vote(List.filled(3, datum(0.0, 900.0)), others(1, 50.0, 0.0)) == :doubtful
+  expect flat_vote(List.filled(3, datum(0.0, 900.0)), others(2, 900.0, 0.0))
     == :shown_by_other_points(2)
 }
 
@@ -122,8 +131,8 @@ test "no point is decisive if a gap against it is over 100 mm" {
   expect decisive_for_mirror([datum(0.0, 100.01)] + others(2, 7000.0, 2000.0)) == 0
 }
 
-fn overruled(judged: Verdict, for_mirror: Int, for_plain: Int) -> Verdict {
-  overrule(judged, others(for_mirror, 900.0, 0.0) + others(for_plain, 0.0, 900.0))
+fn overruled(voted: Verdict, for_mirror: Int, for_plain: Int) -> Verdict {
+  then_heed_decisive_points(voted, others(for_mirror, 900.0, 0.0) + others(for_plain, 0.0, 900.0))
 }
 
 // One decisive point that disagrees gets a warning, and two win. Equal ones cancel.
@@ -143,7 +152,7 @@ test overruled {
 
 // The two fits leave their largest gaps at different points, one of them a datum.
 fn heeded(voted: Verdict, largest_plain: F64, largest_mirrored: F64) -> Verdict {
-  heed_largest_gaps(
+  finally_heed_largest_gaps(
     voted,
     flat + [datum(largest_plain, 0.0)] + others(1, 0.0, largest_mirrored) + flat,
   )
