@@ -70,67 +70,22 @@ pub fn align(points: [Point]) -> Alignment {
   claim if succeeds { are_clear_of_lines(datums_of(points)) }
   claim if fails :near_line(_) { not are_clear_of_lines(datums_of(points)) }
 
-  // Datums that fit, or that share a plane, aren't enough to get a frame called a mirror image.
+  // A frame is only refused as a mirror image, warned of one or passed when its gaps allow that.
   claim if fails :mirrored_datums(_) | :mirrored_points(_) {
-    plain = fit.best(datums_of(points)).movement
-    mirror.far_count(points, plain) >= 2
-      or not (mirror.share_a_plane(datums_of(points)) or mirror.datums_fit(points, plain))
-  }
-
-  claim if succeeds and mirror.all_fit(points, result.movement) { not result.may_be_mirrored }
-
-  // Nor is damage, however large, unless a mirror image would explain some of it.
-  claim if fails :mirrored_datums(_) | :mirrored_points(_) {
-    plain = fit.best(datums_of(points)).movement
-    mirror.explains_a_gap(points, plain, mirror.mirrored_fit(datums_of(points)))
+    mirror.may_refuse(points, datums_of(points), fit.best(datums_of(points)).movement)
   }
 
   claim if succeeds and result.may_be_mirrored {
-    mirror.explains_a_gap(points, result.movement, mirror.mirrored_fit(datums_of(points)))
+    mirror.may_warn(points, datums_of(points), result.movement)
+  }
+
+  claim if succeeds and not result.may_be_mirrored {
+    mirror.may_keep_quiet(points, datums_of(points), result.movement)
   }
 
   // A refusal that other points cause counts all that favor the mirror, decisive or not.
   claim if fails :mirrored_points(count) {
     count == mirror.favoring_count(points, datums_of(points), fit.best(datums_of(points)).movement)
-  }
-
-  // A clear mirror image gets no numbers.
-  claim if succeeds {
-    mirrored = mirror.mirrored_fit(datums_of(points))
-    not mirror.explains_frame(points, result.movement, mirrored)
-      and (mirror.share_a_plane(datums_of(points))
-        or not mirror.explains_datums(points, result.movement, mirrored))
-  }
-
-  // If one fit explains the whole frame, then small errors can't hand the verdict to the other. One
-  // point that shows it is enough for a warning, and two settle it.
-  claim if succeeds {
-    shown = mirror.shown_backward(points, result.movement, mirror.mirrored_fit(datums_of(points)))
-    shown == 0 or (shown == 1 and result.may_be_mirrored)
-  }
-
-  claim if fails :mirrored_datums(_) | :mirrored_points(_) {
-    plain = fit.best(datums_of(points)).movement
-    mirror.shown_forward(points, plain, mirror.mirrored_fit(datums_of(points))) == 0
-  }
-
-  claim if succeeds and result.may_be_mirrored {
-    mirror.shown_forward(points, result.movement, mirror.mirrored_fit(datums_of(points))) <= 1
-  }
-
-  // However bad the damage, a report can't keep quiet about a mirror image that fits far better.
-  claim if succeeds and not result.may_be_mirrored {
-    not mirror.mirrored_is_far_closer(
-      points,
-      result.movement,
-      mirror.mirrored_fit(datums_of(points)),
-    )
-  }
-
-  // And no frame is refused as a mirror image if that would fit far worse.
-  claim if fails :mirrored_datums(_) | :mirrored_points(_) {
-    plain = fit.best(datums_of(points)).movement
-    not mirror.plain_is_far_closer(points, plain, mirror.mirrored_fit(datums_of(points)))
   }
 
   datums = datums_of(points)

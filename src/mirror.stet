@@ -47,32 +47,12 @@ pub type Verdict =
 
 // `plain` is the best fit of `datums`, which are those among `points`.
 pub fn verdict(points: [Point], datums: [Datum], plain: Movement) -> Verdict {
-  claim if all_fit(points, plain) { result is :not_mirrored }
-  claim if is_refusal(result) and (share_a_plane(datums) or datums_fit(points, plain)) {
-    far_count(points, plain) >= 2
-  }
-
-  claim if result is not :not_mirrored { explains_a_gap(points, plain, mirrored_fit(datums)) }
-  claim if explains_frame(points, plain, mirrored_fit(datums)) { is_refusal(result) }
-  claim if explains_datums(points, plain, mirrored_fit(datums)) and not share_a_plane(datums) {
-    is_refusal(result)
-  }
-
-  claim shown_backward(points, plain, mirrored_fit(datums)) == 0
-    or is_refusal(result)
-    or (shown_backward(points, plain, mirrored_fit(datums)) == 1 and result is :doubtful)
-  claim shown_forward(points, plain, mirrored_fit(datums)) == 0
-    or result is :not_mirrored
-    or (shown_forward(points, plain, mirrored_fit(datums)) == 1 and result is :doubtful)
+  claim if is_refusal(result) { may_refuse(points, datums, plain) }
+  claim if result is :doubtful { may_warn(points, datums, plain) }
+  claim if result is :not_mirrored { may_keep_quiet(points, datums, plain) }
   claim if result is :shown_by_other_points(count) {
     count == favoring_count(points, datums, plain)
   }
-
-  claim if mirrored_is_far_closer(points, plain, mirrored_fit(datums)) {
-    result is not :not_mirrored
-  }
-
-  claim if plain_is_far_closer(points, plain, mirrored_fit(datums)) { not is_refusal(result) }
 
   mirrored = mirrored_fit(datums)
   if not mirrored.is_unique { return :not_mirrored }  // An arbitrary fit is no evidence.
@@ -83,30 +63,19 @@ pub fn verdict(points: [Point], datums: [Datum], plain: Movement) -> Verdict {
     mirrored: (mirrored.movement.apply(reversed(point.measured)) - point.reference).length(),
   })
 
-  prove every i in 0..points.size {
-    identical(gaps[i].plain, gap_after(plain, points[i]))
-      and identical(gaps[i].mirrored, mirrored_gap_after(mirrored.movement, points[i]))
-      and identical(gaps[i].weight, points[i].weight)
-  }
-
-  proof when_a_gap_stands_out(points, plain, mirrored, gaps)
-  prove gaps.count(gap => gap.plain > 100.0) >= far_count(points, plain)
-  prove if datums_fit(points, plain) {
-    gaps.count(gap => gap.plain > 100.0) == far_count(points, plain)
-  }
-
-  prove gaps.count(gap => gap.weight is none and gap.plain > 200.0)
-    == points.count(point => point.weight is none and gap_after(plain, point) > 200.0)
-  prove gaps.count(gap => gap.weight is none and gap.mirrored > 200.0) == points.count(
-    point => point.weight is none and mirrored_gap_after(mirrored.movement, point) > 200.0
-  )
+  prove identical(gaps, gaps_left(points, datums, plain))
 
   is_flat = share_a_plane(datums)
   voters: [Gaps] = if is_flat { gaps.filter(gap => not gap.is_datum()) } else { gaps }
-  prove in_favor_count(voters) == favoring_count(points, datums, plain) by { cases is_flat }
+  proof without_datums(gaps)
+  proof when_a_gap_stands_out(gaps)
 
   voted = if is_flat { first_ask_other_points(voters, gaps) } else { first_ask_datums(gaps) }
   revised = then_heed_decisive_points(voted, voters)
+  prove if is_refusal(revised) and (is_flat or datums_fit(gaps)) { far_count(gaps) >= 2 }
+  prove if explains_frame(gaps) { is_refusal(revised) }
+  prove if explains_datums(gaps) and not is_flat { is_refusal(revised) }
+  prove if shown_backward(gaps) >= 2 { is_refusal(revised) }
   finally_heed_largest_gaps(revised, gaps)
 }
 
@@ -153,7 +122,7 @@ pub fn share_a_plane(datums: [Datum]) -> Bool {
 }
 
 // Returns the best fit of the datums with an axis of their measurements reversed.
-pub fn mirrored_fit(datums: [Datum]) -> Fit {
+fn mirrored_fit(datums: [Datum]) -> Fit {
   fit.best(datums.map(datum => Datum { ..datum, measured: reversed(datum.measured) }))
 }
 
@@ -217,7 +186,7 @@ fn first_ask_datums(gaps: [Gaps]) -> Verdict {
 // Datums that share a plane fit about as well with an axis backward, by turning the frame over. So
 // the other points decide, and the datums can only add a warning.
 fn first_ask_other_points(others: [Gaps], gaps: [Gaps]) -> Verdict {
-  proved require identical(others, gaps.filter(gap => gap.weight is none))
+  proved require identical(others, non_datums(gaps))
 
   claim result is not :shown_by_datums(_)
   claim if result is not :not_mirrored { any_speaks_for_mirror(gaps) }
@@ -275,7 +244,15 @@ fn then_heed_decisive_points(voted: Verdict, gaps: [Gaps]) -> Verdict {
     is_refusal(result)
   }
 
-  claim follows_close_fit(gaps, result)
+  // A fit that puts every point within 20 mm wins, if the other leaves two over 200 mm off. With
+  // just one, the verdict may be a warning.
+  claim shown_backward(gaps) == 0
+    or is_refusal(result)
+    or (shown_backward(gaps) == 1 and result is :doubtful)
+  claim shown_forward(gaps) == 0
+    or result is :not_mirrored
+    or (shown_forward(gaps) == 1 and result is :doubtful)
+
   claim if counts_all_in_favor(gaps, voted) { counts_all_in_favor(gaps, result) }
 
   exchanged = gaps.map(gap => gap.exchanged())
@@ -372,7 +349,65 @@ fn Misfit.is_clearly_below(self, other: Misfit) -> Bool {
 
 // The claims' terms follow. They have their own numbers, so that a slip in a constant is caught.
 
-pub spec fn is_refusal(found: Verdict) -> Bool {
+// These three say what each outcome takes. `plain` is the best fit of `datums`, as in `verdict`.
+
+pub spec fn may_refuse(points: [Point], datums: [Datum], plain: Movement) -> Bool {
+  opaque
+  gaps = gaps_left(points, datums, plain)
+
+  // Datums that fit, or that share a plane, aren't enough to get a frame refused.
+  has_grounds = far_count(gaps) >= 2 or not (share_a_plane(datums) or datums_fit(gaps))
+  any_speaks_for_mirror(gaps)
+    and has_grounds
+    and shown_forward(gaps) == 0
+    and not mirrored_gap_stands_out(gaps)
+}
+
+pub spec fn may_warn(points: [Point], datums: [Datum], plain: Movement) -> Bool {
+  opaque
+  gaps = gaps_left(points, datums, plain)
+  any_speaks_for_mirror(gaps) and shown_forward(gaps) <= 1 and not is_clearly_mirrored(gaps, datums)
+}
+
+// However bad the damage, a report can't keep quiet about a mirror image that fits far better.
+pub spec fn may_keep_quiet(points: [Point], datums: [Datum], plain: Movement) -> Bool {
+  opaque
+  gaps = gaps_left(points, datums, plain)
+  is_suspect = shown_backward(gaps) > 0 or plain_gap_stands_out(gaps)
+  not (is_clearly_mirrored(gaps, datums) or (mirrored_fit(datums).is_unique and is_suspect))
+}
+
+// Such a frame gets no numbers.
+spec fn is_clearly_mirrored(gaps: [Gaps], datums: [Datum]) -> Bool {
+  mirrored_fit(datums).is_unique
+    and (explains_frame(gaps)
+      or shown_backward(gaps) >= 2
+      or (explains_datums(gaps) and not share_a_plane(datums)))
+}
+
+// Counts the points that favor the mirror. Datums that share a plane aren't among them.
+pub spec fn favoring_count(points: [Point], datums: [Datum], plain: Movement) -> Int {
+  gaps = gaps_left(points, datums, plain)
+  in_favor_count(if share_a_plane(datums) { non_datums(gaps) } else { gaps })
+}
+
+// The rest are about the gaps that the two fits leave.
+
+spec fn gaps_left(points: [Point], datums: [Datum], plain: Movement) -> [Gaps] {
+  mirrored = mirrored_fit(datums).movement
+  points.map(point => {
+    backward = vec3(-point.measured.x, point.measured.y, point.measured.z)
+    Gaps {
+      weight: point.weight,
+      plain: (plain.apply(point.measured) - point.reference).length(),
+      mirrored: (mirrored.apply(backward) - point.reference).length(),
+    }
+  })
+}
+
+spec fn non_datums(gaps: [Gaps]) -> [Gaps] { gaps.filter(gap => gap.weight is none) }
+
+spec fn is_refusal(found: Verdict) -> Bool {
   found is :shown_by_datums(_) | :shown_by_other_points(_)
 }
 
@@ -385,15 +420,43 @@ spec fn any_speaks_for_mirror(gaps: [Gaps]) -> Bool {
   gaps.any(gap => speaks_for_mirror(gap.plain, gap.mirrored))
 }
 
-// A fit that puts every point within 20 mm wins, if the other leaves two over 200 mm off. With
-// just one, the verdict may be a warning.
-spec fn follows_close_fit(gaps: [Gaps], found: Verdict) -> Bool {
-  backward = gaps.count(gap => gap.weight is none and gap.plain > 200.0)
-  forward = gaps.count(gap => gap.weight is none and gap.mirrored > 200.0)
-  heeds_mirror = backward == 0 or is_refusal(found) or (backward == 1 and found is :doubtful)
-  heeds_plain = forward == 0 or found is :not_mirrored or (forward == 1 and found is :doubtful)
-  (heeds_mirror or not gaps.all(gap => gap.mirrored <= 20.0))
-    and (heeds_plain or not gaps.all(gap => gap.plain <= 20.0))
+spec fn in_favor_count(gaps: [Gaps]) -> Int {
+  gaps.count(gap => speaks_for_mirror(gap.plain, gap.mirrored))
+}
+
+spec fn counts_all_in_favor(gaps: [Gaps], found: Verdict) -> Bool {
+  :shown_by_other_points(count) = found else return true
+  count == in_favor_count(gaps)
+}
+
+spec fn datums_fit(gaps: [Gaps]) -> Bool { gaps.all(gap => gap.weight is none or gap.plain <= 5.0) }
+
+// Counts the points that aren't datums, and are over 100 mm off.
+spec fn far_count(gaps: [Gaps]) -> Int {
+  gaps.count(gap => gap.weight is none and gap.plain > 100.0)
+}
+
+spec fn explains_frame(gaps: [Gaps]) -> Bool {
+  gaps.all(gap => gap.mirrored <= 5.0) and far_count(gaps) >= 2
+}
+
+spec fn explains_datums(gaps: [Gaps]) -> Bool {
+  gaps.all(gap => gap.weight is none or (gap.mirrored <= 5.0 and not gap.plain.is_nan()))
+    and gaps.any(gap => gap.weight is not none and gap.plain > 15.0)
+    and not gaps.any(gap => gap.mirrored > 150.0 and gap.plain * 3.0 < gap.mirrored)
+}
+
+// If the mirrored fit puts every point within 20 mm, counts the points that aren't datums and that
+// the plain fit leaves over 200 mm off.
+spec fn shown_backward(gaps: [Gaps]) -> Int {
+  if not gaps.all(gap => gap.mirrored <= 20.0) { return 0 }
+  gaps.count(gap => gap.weight is none and gap.plain > 200.0)
+}
+
+// This is the same, with the two fits exchanged.
+spec fn shown_forward(gaps: [Gaps]) -> Int {
+  if not gaps.all(gap => gap.plain <= 20.0) { return 0 }
+  gaps.count(gap => gap.weight is none and gap.mirrored > 200.0)
 }
 
 // One fit leaves a gap of over 200 mm, and over three times any that the other leaves.
@@ -411,127 +474,22 @@ spec fn mirrored_gap_stands_out(gaps: [Gaps]) -> Bool {
   }
 }
 
-spec fn counts_all_in_favor(gaps: [Gaps], found: Verdict) -> Bool {
-  :shown_by_other_points(count) = found else return true
-  count == in_favor_count(gaps)
+// Leaving the datums out of the vote loses none of what the other points show.
+proof fn without_datums(gaps: [Gaps]) {
+  spec others = non_datums(gaps)
+  claim others.count(gap => gap.plain > 100.0) == far_count(gaps)
+  claim gaps.count(gap => gap.plain > 100.0) >= far_count(gaps)
+  claim if datums_fit(gaps) { gaps.count(gap => gap.plain > 100.0) == far_count(gaps) }
+  claim if gaps.all(gap => gap.mirrored <= 5.0) { others.all(gap => gap.mirrored <= 5.0) }
+  claim shown_backward(gaps) == 0 or shown_backward(others) == shown_backward(gaps)
+  claim shown_forward(gaps) == 0 or shown_forward(others) == shown_forward(gaps)
+  claim if any_speaks_for_mirror(others) { any_speaks_for_mirror(gaps) }
 }
 
-spec fn in_favor_count(gaps: [Gaps]) -> Int {
-  gaps.count(gap => speaks_for_mirror(gap.plain, gap.mirrored))
-}
-
-spec fn gap_after(movement: Movement, point: Point) -> F64 {
-  (movement.apply(point.measured) - point.reference).length()
-}
-
-spec fn mirrored_gap_after(movement: Movement, point: Point) -> F64 {
-  backward = vec3(-point.measured.x, point.measured.y, point.measured.z)
-  (movement.apply(backward) - point.reference).length()
-}
-
-pub spec fn all_fit(points: [Point], plain: Movement) -> Bool {
-  every point in points { gap_after(plain, point) <= 5.0 }
-}
-
-pub spec fn datums_fit(points: [Point], plain: Movement) -> Bool {
-  every point in points { point.weight is none or gap_after(plain, point) <= 5.0 }
-}
-
-// Counts the points that aren't datums, and are over 100 mm off.
-pub spec fn far_count(points: [Point], plain: Movement) -> Int {
-  points.count(point => point.weight is none and gap_after(plain, point) > 100.0)
-}
-
-pub spec fn explains_a_gap(points: [Point], plain: Movement, mirrored: Fit) -> Bool {
-  any point in points { is_explained(point, plain, mirrored.movement) }
-}
-
-// Counts the points that favor the mirror. Datums that share a plane aren't among them.
-pub spec fn favoring_count(points: [Point], datums: [Datum], plain: Movement) -> Int {
-  mirrored = mirrored_fit(datums).movement
-  if share_a_plane(datums) {
-    points.count(point => point.weight is none and is_explained(point, plain, mirrored))
-  } else {
-    points.count(point => is_explained(point, plain, mirrored))
-  }
-}
-
-spec fn is_explained(point: Point, plain: Movement, mirrored: Movement) -> Bool {
-  speaks_for_mirror(gap_after(plain, point), mirrored_gap_after(mirrored, point))
-}
-
-pub spec fn explains_frame(points: [Point], plain: Movement, mirrored: Fit) -> Bool {
-  all_match = every point in points { mirrored_gap_after(mirrored.movement, point) <= 5.0 }
-  mirrored.is_unique and all_match and far_count(points, plain) >= 2
-}
-
-pub spec fn explains_datums(points: [Point], plain: Movement, mirrored: Fit) -> Bool {
-  datums_match = every point in points {
-    point.weight is none
-      or (mirrored_gap_after(mirrored.movement, point) <= 5.0
-        and not gap_after(plain, point).is_nan())
-  }
-
-  has_far_datum = any point in points {
-    point.weight is not none and gap_after(plain, point) > 15.0
-  }
-
-  is_contradicted = any point in points {
-    mirrored_gap = mirrored_gap_after(mirrored.movement, point)
-    mirrored_gap > 150.0 and gap_after(plain, point) * 3.0 < mirrored_gap
-  }
-
-  mirrored.is_unique and datums_match and has_far_datum and not is_contradicted
-}
-
-// If the mirrored fit puts every point within 20 mm, counts the points that aren't datums and that
-// the plain fit leaves over 200 mm off.
-pub spec fn shown_backward(points: [Point], plain: Movement, mirrored: Fit) -> Int {
-  all_match = every point in points { mirrored_gap_after(mirrored.movement, point) <= 20.0 }
-  if not (mirrored.is_unique and all_match) { return 0 }
-  points.count(point => point.weight is none and gap_after(plain, point) > 200.0)
-}
-
-// This is the same, with the two fits exchanged.
-pub spec fn shown_forward(points: [Point], plain: Movement, mirrored: Fit) -> Int {
-  all_match = every point in points { gap_after(plain, point) <= 20.0 }
-  if not all_match { return 0 }
-  points.count(
-    point => point.weight is none and mirrored_gap_after(mirrored.movement, point) > 200.0
-  )
-}
-
-// The plain fit leaves a gap of over 200 mm, and over three times any that the mirrored fit leaves.
-pub spec fn mirrored_is_far_closer(points: [Point], plain: Movement, mirrored: Fit) -> Bool {
-  opaque
-  mirrored.is_unique and any worst in points {
-    gap = gap_after(plain, worst)
-    gap > 200.0
-      and every point in points { mirrored_gap_after(mirrored.movement, point) * 3.0 < gap }
-  }
-}
-
-// This is the same, with the two fits exchanged.
-pub spec fn plain_is_far_closer(points: [Point], plain: Movement, mirrored: Fit) -> Bool {
-  opaque
-  any worst in points {
-    gap = mirrored_gap_after(mirrored.movement, worst)
-    gap > 200.0 and every point in points { gap_after(plain, point) * 3.0 < gap }
-  }
-}
-
-// Says what it means for the frame if a gap stands out. It never goes against a clear mirror image.
-proof fn when_a_gap_stands_out(points: [Point], plain: Movement, mirrored: Fit, gaps: [Gaps]) {
-  require mirrored.is_unique, gaps.size == points.size
-  require every i in 0..points.size {
-    identical(gaps[i].plain, gap_after(plain, points[i]))
-      and identical(gaps[i].mirrored, mirrored_gap_after(mirrored.movement, points[i]))
-  }
-
-  claim plain_gap_stands_out(gaps) == mirrored_is_far_closer(points, plain, mirrored)
-  claim mirrored_gap_stands_out(gaps) == plain_is_far_closer(points, plain, mirrored)
-  claim if plain_gap_stands_out(gaps) { explains_a_gap(points, plain, mirrored) }
+// The last stage never goes against what the others have shown.
+proof fn when_a_gap_stands_out(gaps: [Gaps]) {
+  claim if plain_gap_stands_out(gaps) { any_speaks_for_mirror(gaps) and shown_forward(gaps) == 0 }
   claim if mirrored_gap_stands_out(gaps) {
-    not explains_frame(points, plain, mirrored) and not explains_datums(points, plain, mirrored)
+    not explains_frame(gaps) and not explains_datums(gaps) and shown_backward(gaps) == 0
   }
 }
