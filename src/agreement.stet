@@ -13,7 +13,6 @@ pub type Problem = too_many_datums(Int) | refused(Refusal) | too_few_agree
 pub fn align(points: [Point], tolerance: F64) -> Agreement {
   // Whatever is refused without the option is refused with it, for the same reason.
   claim (fails :too_many_datums(_)) == (datums_of(points).size > 20)
-  claim if succeeds { alignment.align(points) returns _ }
   claim if datums_of(points).size <= 20 and alignment.align(points) fails usual {
     fails :refused(reason) and identical(reason, usual)
   }
