@@ -79,10 +79,8 @@ pub fn verdict(points: [Point], datums: [Datum], plain: Movement) -> Verdict {
 
   voted = if is_flat { first_ask_other_points(voters, gaps) } else { first_ask_datums(gaps) }
   revised = then_heed_decisive_points(voted, voters)
-  prove if is_refusal(revised) and (is_flat or datums_fit(gaps)) { far_count(gaps) >= 2 }
   prove if explains_frame(gaps) { is_refusal(revised) }
   prove if explains_datums(gaps) and not is_flat { is_refusal(revised) }
-  prove if shown_backward(gaps) >= 2 { is_refusal(revised) }
   finally_heed_largest_gaps(revised, gaps)
 }
 
