@@ -34,9 +34,12 @@ fn with_tool(scene: fn()) {
   scenarios.run(main, autostart: false, files: [("bent.csv", bent), ("ref.csv", reference)], scene)
 }
 
-fn gauge(measured: Str) -> CommandResult {
+// Runs the tool on the two files. `agree` is what's typed after --agree, if that option is given.
+fn gauge(measured: Str, intended: Str = reference, agree: Str? = none) -> CommandResult {
   write_file("shop.csv", measured)
-  run_command("shop.csv ref.csv")
+  write_file("ref.csv", intended)
+  option = if agree is some(number) { "--agree {number} " } else { "" }
+  run_command("{option}shop.csv ref.csv")
 }
 
 fn failure(exit_code: u8, message: Str) -> CommandResult {
@@ -96,21 +99,17 @@ fn planted_frame(edit rng: random.Rng) -> List<Planted> {
 
 test "every point is printed once, in order, with its true gap" (seed: u64) with scenarios {
   var rng = random.new(seed), points = planted_frame(edit rng)
-  var intended = "name,x,y,z\n", measured = "name,x,y,z,weight\n"
-  for Planted { name, reference: at, .. } in points {
-    intended.add("{name},{at.x},{at.y},{at.z}\n")
-  }
-
   rng.shuffle(edit points)
   pose = random_pose(edit rng)
-  for point in points {
-    at = pose.transform_point(point.reference + point.gap)
-    measured.add("{point.name},{at.x},{at.y},{at.z},{point.weight else 0.0}\n")
-  }
+  surveyed = points.map(point => Point {
+    name: point.name,
+    measured: pose.transform_point(point.reference + point.gap),
+    reference: point.reference,
+    weight: point.weight,
+  })
 
   with_tool(() => {
-    write_file("ref.csv", intended)
-    printed = gauge(measured)
+    printed = gauge(measured_file(surveyed, no_weight: "0"), reference_file(surveyed))
     expect printed.exit_code == 0
     rows = printed.stdout.cut_text("\n\n").0.lines()[1..]
     expect rows.size == points.size
@@ -157,10 +156,9 @@ test "a datum that's over 3 mm off gets a warning" with scenarios {
   })
 }
 
-fn expect_report(measured: Str, intended: Str, expected: Str) {
+fn expect_report(measured: Str, intended: Str, agree: Str? = none, expected: Str) {
   with_tool(() => {
-    write_file("ref.csv", intended)
-    expect gauge(measured) == CommandResult { stdout: expected }
+    expect gauge(measured, intended, agree) == CommandResult { stdout: expected }
   })
 }
 
@@ -188,7 +186,7 @@ const left_side_trusted = """
   """
 
 test "datums along one side get a warning at the points far from them" with scenarios {
-  expect_report(left_side_trusted, body, """
+  expect_report(left_side_trusted, body, expected: """
     Point     Datum weight     dx     dy     dz  Overall
     floorF_L             1   0.00  -0.06  -0.02     0.06
     floorM_L             1  +0.01  +0.11  +0.04     0.12
@@ -210,7 +208,7 @@ test "datums along one side get a warning at the points far from them" with scen
 }
 
 test "a datum on the other side ends that warning" with scenarios {
-  expect_report(left_side_trusted.replace(",500,15,", ",500,15,1"), body, """
+  expect_report(left_side_trusted.replace(",500,15,", ",500,15,1"), body, expected: """
     Point     Datum weight    dx     dy     dz  Overall
     floorF_L             1  0.00   0.00  -0.16     0.16
     floorM_L             1  0.00   0.00  +0.32     0.32
@@ -239,7 +237,7 @@ test "that warning follows the rows, includes datums and skips what wasn't measu
     floorM_L,900,-520,-9.5,1
     floorR_L,1800,-500,15,1
     """
-  expect_report(measured, body, """
+  expect_report(measured, body, expected: """
     Point     Datum weight     dx     dy     dz  Overall
     tower_R              -  -0.11  -2.69  +4.08     4.89
     floorR_R         0.002  -0.04  -0.03  +4.14     4.14
@@ -276,7 +274,7 @@ test "a slim triangle that passes the line check gets that warning" with scenari
     c,50,2.2,0.3,1
     p,50,1000,0,
     """
-  expect_report(measured, intended, """
+  expect_report(measured, intended, expected: """
     Point  Datum weight    dx     dy       dz  Overall
     a                 1  0.00  -0.01     0.00     0.01
     b                 1  0.00  -0.01     0.00     0.01
@@ -313,7 +311,7 @@ test "a magnification has to be over 3.0 once it's rounded" with scenarios {
     near,0,0,734,
     far,0,0,740,
     """
-  expect_report(measured, intended, """
+  expect_report(measured, intended, expected: """
     Point  Datum weight    dx    dy    dz  Overall
     a                 5  0.00  0.00  0.00     0.00
     b                 5  0.00  0.00  0.00     0.00
@@ -350,7 +348,7 @@ test "that warning comes after the others" with scenarios {
     top,0,0,-200,
     end,1950,0,0,
     """
-  expect_report(measured, intended, """
+  expect_report(measured, intended, expected: """
     Point  Datum weight      dx     dy       dz  Overall
     a                 1   +3.00  +3.00     0.00     4.24
     b                 1    0.00   0.00     0.00     0.00
@@ -399,21 +397,13 @@ test "the report names just the points that errors in the datums would move over
 ) with scenarios {
   var rng = random.new(seed)
   points = frame_of_any_width(edit rng)
-  var intended = "name,x,y,z\nskipped,9e4,9e4,9e4\n", measured = "name,x,y,z,weight\n"
-  for Point { name, reference: at, .. } in points.reversed() {
-    intended.add("{name},{at.x},{at.y},{at.z}\n")
-  }
-
   var listed = List<Text>()
   for i, times in nudged_magnifications(points) {
-    Point { name, measured: at, weight, .. } = points[i]
-    measured.add("{name},{at.x},{at.y},{at.z},{weight else 0.0}\n")
-    if times >= 3.05 { listed.push("{name} ({times.to_fixed(1)} times)") }
+    if times >= 3.05 { listed.push("{points[i].name} ({times.to_fixed(1)} times)") }
   }
 
   with_tool(() => {
-    write_file("ref.csv", intended)
-    printed = gauge(measured)
+    printed = gauge(measured_file(points, no_weight: "0"), reference_file(points))
     expect printed.exit_code == 0
     expect printed.stdout.count("magnify") == min(listed.size, 1)
     expect listed.is_empty() or printed.stdout.ends_with("""
@@ -444,13 +434,13 @@ test "weights that can't fix the rotation are refused and explained" with scenar
       the datums fit many rotations equally well.
       Check that no names are swapped, and that two datums don't have nearly all of the weight.
       """)
-    write_file("ref.csv", "name,x,y,z\na,0,0,0\nb,2000,0,0\nc,1000,2,0\nd,1000,800,0")
-    expect gauge("name,x,y,z,weight\na,0,0,0,1e9\nb,2000,0,0,1e9\nc,1000,2,0,1e9\nd,1000,800,0,1")
-      == failure(1, """
-        the reference datums with the most weight lie very near one line, so they can't fix the rotation.
-        They stand about 1.00 mm from it, and over their length of 2000.00 mm they need 20.00 mm.
-        Give more weight to a datum well to one side of that line.
-        """)
+    intended = "name,x,y,z\na,0,0,0\nb,2000,0,0\nc,1000,2,0\nd,1000,800,0"
+    measured = "name,x,y,z,weight\na,0,0,0,1e9\nb,2000,0,0,1e9\nc,1000,2,0,1e9\nd,1000,800,0,1"
+    expect gauge(measured, intended) == failure(1, """
+      the reference datums with the most weight lie very near one line, so they can't fix the rotation.
+      They stand about 1.00 mm from it, and over their length of 2000.00 mm they need 20.00 mm.
+      Give more weight to a datum well to one side of that line.
+      """)
   })
 }
 
@@ -490,8 +480,7 @@ test "a mirror image is explained by a datum that shows it" with scenarios {
     e,0,0,20,0.0001
     """
   with_tool(() => {
-    write_file("ref.csv", twisted)
-    expect gauge(reversed).stderr.lines()[1]
+    expect gauge(reversed, twisted).stderr.lines()[1]
       == "The best fit leaves a datum 6.00 mm off, but mirrored it's only 0.00 mm off."
   })
 }
@@ -539,8 +528,7 @@ test "a refusal counts every point that favors the mirror, decisive or not" with
     sub,-400,500,-30,
     """
   with_tool(() => {
-    write_file("ref.csv", intended)
-    expect gauge(backward) == failure(1, """
+    expect gauge(backward, intended) == failure(1, """
       the measurements are a mirror image of the reference, which no turn or shift can undo.
       The datums alone can't show that, but 3 points lie where their mirror images would.
       Check whether an axis was recorded backward, two axes were swapped, or left and right were.
@@ -591,8 +579,7 @@ test "a name can't send control codes to the terminal" with scenarios {
   with_tool(() => {
     hostile = bent.replace("tower", "\u{1b}[8m")
     expect not gauge(hostile).stderr.contains("\u{1b}")
-    write_file("ref.csv", reference.replace("tower", "\u{1b}[8m"))
-    printed = gauge(hostile).stdout
+    printed = gauge(hostile, reference.replace("tower", "\u{1b}[8m")).stdout
     expect printed.contains("13.00") and not printed.contains("\u{1b}")
   })
 }
@@ -611,22 +598,9 @@ test "a reader that goes away ends the tool with 141" with scenarios {
 
 // The tests from here on are of --agree.
 
-fn gauge_agreeing(number: Str, measured: Str) -> CommandResult {
-  write_file("shop.csv", measured)
-  run_command("--agree {number} shop.csv ref.csv")
-}
-
-fn expect_agreed(number: Str, measured: Str, intended: Str, expected: Str) {
-  with_tool(() => {
-    write_file("ref.csv", intended)
-    expect gauge_agreeing(number, measured) == CommandResult { stdout: expected }
-  })
-}
-
 fn expect_disagreement(measured: Str, intended: Str) {
   with_tool(() => {
-    write_file("ref.csv", intended)
-    expect gauge_agreeing("1.5", measured) == failure(1, """
+    expect gauge(measured, intended, agree: "1.5") == failure(1, """
       too few datums agree within 1.50 mm.
       More than half of them have to, and at least three that can fix the rotation.
       Add sound datums, or allow more with a larger number after --agree.
@@ -662,7 +636,7 @@ test "a bent datum is set aside, and no longer skews the other gaps" with scenar
     rail_L,272.6,318.4,590.2,
     rail_R,248.9,1151.6,595.1,
     """
-  expect_agreed("1.5", measured, intended, """
+  expect_report(measured, intended, agree: "1.5", expected: """
     Point     Datum weight      dx     dy     dz  Overall
     floorF_L             1   +0.42  +0.24  +0.12     0.50
     floorF_R             -   +3.61  -3.51  +8.84    10.17
@@ -701,7 +675,7 @@ test "a datum agrees if its printed gap is at most the number" with scenarios {
     floorR_R,3272.5,1389.2,424.9,1
     tower_L,928.0,220.8,1029.8,
     """
-  expect_agreed("1.57", measured, intended, """
+  expect_report(measured, intended, agree: "1.57", expected: """
     Point     Datum weight     dx     dy     dz  Overall
     floorF_L             1  -0.13  +0.14  +0.19     0.27
     floorF_R             1  -0.56  +0.60  -0.20     0.84
@@ -715,7 +689,7 @@ test "a datum agrees if its printed gap is at most the number" with scenarios {
     Datums: 4 of 4 agree within 1.57 mm.
 
     """)
-  expect_agreed("1.56", measured, intended, """
+  expect_report(measured, intended, agree: "1.56", expected: """
     Point     Datum weight     dx     dy     dz  Overall
     floorF_L             1  +0.48  -0.10   0.00     0.49
     floorF_R             1  -0.11  +0.36   0.00     0.37
@@ -751,7 +725,7 @@ test "in a tie the earliest rows are kept, with a warning" with scenarios {
     A,0,-500,0,1
     C,2000,-500,0,1
     """
-  expect_agreed("0.5", measured, intended, """
+  expect_report(measured, intended, agree: "0.5", expected: """
     Point  Datum weight     dx     dy     dz  Overall
     D                 1   0.00   0.00   0.00     0.00
     B                 1   0.00   0.00   0.00     0.00
@@ -789,7 +763,7 @@ test "a majority goes by count, and the old warnings come from the kept datums" 
     floorR_R,3269.5,1376.1,425.0,1
     tower_R,873.2,1319.2,1029.8,
     """
-  expect_agreed("2", measured, intended, """
+  expect_report(measured, intended, agree: "2", expected: """
     Point     Datum weight     dx      dy     dz  Overall
     floorF_L             1  -0.08   +0.02  +0.01     0.08
     floorF_R             -  +2.98  -22.14  +3.32    22.59
@@ -870,10 +844,9 @@ test "a mirror image is refused in the same words with --agree" with scenarios {
     tower_L,928.0,220.7,-1029.6,1
     """
   with_tool(() => {
-    write_file("ref.csv", intended)
-    printed = gauge_agreeing("1.5", measured)
+    printed = gauge(measured, intended, agree: "1.5")
     expect printed.exit_code == 1 and printed.stdout == "" and printed.stderr.contains("mirror")
-    expect printed == gauge(measured)
+    expect printed == gauge(measured, intended)
   })
 }
 
@@ -887,7 +860,7 @@ test "the number is rounded to two decimals, and a half goes up" with scenarios 
     ("99.999", "100.00"),
   )
   with_tool(() => {
-    expect gauge_agreeing(typed, bent).stdout.ends_with(
+    expect gauge(bent, agree: typed).stdout.ends_with(
       "Not measured: tower left.\nDatums: 3 of 3 agree within {shown} mm.\n{three_datums_warning}"
     )
   })
@@ -914,19 +887,19 @@ test "a missing number exits with 2" with scenarios {
 test "a value that isn't a number from 0.01 to 100 exits with 2" with scenarios {
   typed = each("0", "0.009", "100.004", "-1", "nan", "inf", "1,5", "1.5mm")
   with_tool(() => {
-    printed = gauge_agreeing(typed, bent)
+    printed = gauge(bent, agree: typed)
     expect printed.exit_code == 2 and printed.stdout == "" and printed.stderr.contains("--agree")
   })
 }
 
 test "over 20 datums exit with 2 before any refusal, but only with --agree" with scenarios {
   along_line = List.filled_by(21, i => "p{i},{i * 100},0,0")
+  intended = "name,x,y,z\n{along_line.join("\n")}"
   measured = "name,x,y,z,weight\n{along_line.join(",1\n")},1"
   with_tool(() => {
-    write_file("ref.csv", "name,x,y,z\n{along_line.join("\n")}")
-    expect gauge_agreeing("1.5", measured)
+    expect gauge(measured, intended, agree: "1.5")
       == failure(2, "--agree allows at most 20 datums, but the measured file has 21")
-    expect gauge(measured).exit_code == 1
+    expect gauge(measured, intended).exit_code == 1
   })
 }
 
@@ -965,9 +938,9 @@ fn crashed_frame(edit rng: random.Rng) -> List<Point> {
   points
 }
 
-// It's in another order, and has a point that wasn't measured.
+// It's in another order, and has a far point that wasn't measured.
 fn reference_file(points: [Point]) -> Text {
-  var file = "name,x,y,z\nskipped,0,0,0\n"
+  var file = "name,x,y,z\nskipped,9e4,9e4,9e4\n"
   for Point { name, reference: at, .. } in points.reversed() {
     file.add("{name},{at.x},{at.y},{at.z}\n")
   }
@@ -975,10 +948,11 @@ fn reference_file(points: [Point]) -> Text {
   file
 }
 
-fn measured_file(points: [Point], blanked: [Text]) -> Text {
+// The points that aren't datums, or are named in `blanked`, have `no_weight` in that column.
+fn measured_file(points: [Point], blanked: [Text] = [], no_weight: Str = "") -> Text {
   var file = "name,x,y,z,weight\n"
   for Point { name, measured: at, weight, .. } in points {
-    cell = if weight is some(number) and not blanked.has(name) { "{number}" } else { "" }
+    cell = if weight is some(number) and not blanked.has(name) { "{number}" } else { "{no_weight}" }
     file.add("{name},{at.x},{at.y},{at.z},{cell}\n")
   }
 
@@ -987,7 +961,7 @@ fn measured_file(points: [Point], blanked: [Text]) -> Text {
 
 // Does the option's job by hand: the model picks the datums, and runs without it give the answer.
 fn answer_by_hand(points: [Point], tolerance: F64) -> CommandResult {
-  whole = gauge(measured_file(points, []))
+  whole = gauge(measured_file(points), reference_file(points))
   if whole.exit_code != 0 { return whole }
 
   names = points.filter(point => point.weight is not none).map(point => point.name)
@@ -995,7 +969,7 @@ fn answer_by_hand(points: [Point], tolerance: F64) -> CommandResult {
   choices = modeled_choices(alignment.datums_of(points), tolerance)
     .map(keeps => places.filter(place => not keeps[place]).map(place => names[place]))
   set_aside = choices.first() else return failure(1, report.explain_disagreement(tolerance))
-  blanked = gauge(measured_file(points, set_aside))
+  blanked = gauge(measured_file(points, set_aside), reference_file(points))
   if blanked.exit_code != 0 { return blanked }
 
   kept_count = names.size - set_aside.size
@@ -1037,16 +1011,15 @@ test "the answer is what blanking the model's choice by hand gives" (seed: u64) 
   var rng = random.new(seed)
   (points, tolerance) = (crashed_frame(edit rng), random_tolerance(edit rng))
   with_tool(() => {
-    write_file("ref.csv", reference_file(points))
-    expect gauge_agreeing("{tolerance}", measured_file(points, []))
+    expect gauge(measured_file(points), reference_file(points), agree: "{tolerance}")
       == answer_by_hand(points, tolerance)
   })
 }
 
 test "a datum that's set aside can't send control codes to the terminal" with scenarios {
   with_tool(() => {
-    write_file("ref.csv", reference.replace("tower", "\u{1b}[8m"))
-    printed = gauge_agreeing("1", "{bent.replace("tower", "\u{1b}[8m")}1").stdout
+    intended = reference.replace("tower", "\u{1b}[8m")
+    printed = gauge("{bent.replace("tower", "\u{1b}[8m")}1", intended, agree: "1").stdout
     expect printed.contains("Set aside") and not printed.contains("\u{1b}")
   })
 }
@@ -1055,8 +1028,7 @@ test "a datum that's set aside can't send control codes to the terminal" with sc
 
 test "a name that could be several points exits with 2, and lists them" with scenarios {
   with_tool(() => {
-    write_file("ref.csv", reference.replace("tower left", "Tower right"))
-    expect gauge(bent.upper_ascii()) == failure(
+    expect gauge(bent.upper_ascii(), reference.replace("tower left", "Tower right")) == failure(
       2,
       `the measured "TOWER RIGHT" could be "Tower right" or "tower right" in ref.csv. Spell it exactly as the one that you mean`,
     )
@@ -1094,7 +1066,7 @@ test "a gauge's capitals are matched, and the report spells names as the referen
     TOWER_R,778.6,1275.7,1000.6,
     RAIL_R,150.5,1113.6,564.9,
     """
-  expect_report(measured, chart, """
+  expect_report(measured, chart, expected: """
     Point     Datum weight      dx     dy     dz  Overall
     floorF_L             1   +0.38  +0.32  -0.05     0.49
     floorF_R             1   -0.21  -0.24  +0.05     0.32
@@ -1135,7 +1107,7 @@ test "the reference may have the capitals, and a file may mix styles" with scena
     rail_R,134.2,1119.5,560.0,
     floorf_l,1418.6,300.2,380.1,1
     """
-  expect_report(measured, intended, """
+  expect_report(measured, intended, expected: """
     Point     Datum weight     dx     dy     dz  Overall
     TOWER_R              -  -0.89  +0.23  +0.11     0.93
     FLOORR_R             1  -0.27  -0.09  +0.17     0.33
@@ -1165,7 +1137,7 @@ test "the datums that are set aside are spelled as in the reference" with scenar
     RAIL_L,167.2,280.3,559.6,
     RAIL_R,134.0,1119.4,560.3,
     """
-  expect_agreed("1.5", measured, chart, """
+  expect_report(measured, chart, agree: "1.5", expected: """
     Point     Datum weight     dx     dy     dz  Overall
     floorF_L             1  -0.10  +0.02   0.00     0.10
     floorF_R             -  +0.53  +0.32  +9.34     9.36
@@ -1206,7 +1178,7 @@ test "the warnings spell names as the reference does" with scenarios {
     TOWER_L,822.5,176.6,1000.1,
     TOWER_R,779.0,1275.8,999.6,
     """
-  expect_report(measured, intended, """
+  expect_report(measured, intended, expected: """
     Point     Datum weight     dx     dy     dz  Overall
     floorF_L             1  -2.06  +0.16  -0.04     2.06
     floorM_L             1  -1.94  +0.14  +0.16     1.95
@@ -1239,8 +1211,7 @@ test "a mirror image in capitals is still refused" with scenarios {
     RAIL_R,134.1,1119.7,200.1,
     """
   with_tool(() => {
-    write_file("ref.csv", chart)
-    printed = gauge(measured)
+    printed = gauge(measured, chart)
     expect printed.exit_code == 1 and printed.stdout == ""
     expect printed.stderr.contains("mirror image")
   })
@@ -1259,8 +1230,7 @@ test "a name that matches nothing is quoted as it was measured" with scenarios {
     RAIL_R,133.8,1119.8,559.8,
     """
   with_tool(() => {
-    write_file("ref.csv", chart)
-    expect gauge(measured)
+    expect gauge(measured, chart)
       == failure(2, `ref.csv has no point named "Tower-L", but it was measured`)
   })
 }
@@ -1283,8 +1253,8 @@ test "a capital outside A to Z isn't matched" with scenarios {
     TRÄGER,167.4,280.5,560.1,
     """
   with_tool(() => {
-    write_file("ref.csv", intended)
-    expect gauge(measured) == failure(2, `ref.csv has no point named "TRÄGER", but it was measured`)
+    expect gauge(measured, intended)
+      == failure(2, `ref.csv has no point named "TRÄGER", but it was measured`)
   })
 }
 
@@ -1315,7 +1285,7 @@ test "a bent datum that the others can't check is named" with scenarios {
     rr,1800,500,0,
     tower_L,-600,-550,620,
     """
-  expect_report(measured, intended, """
+  expect_report(measured, intended, expected: """
     Point    Datum weight      dx      dy      dz  Overall
     fl                  1   -0.43   -0.60   -0.02     0.74
     fr                  1   +0.19   +0.29   +0.39     0.52
@@ -1353,8 +1323,7 @@ test "the report names just the datums whose own rows could show under 5% of a b
 
   expect datums.size > 3 or listed.size == 3
   with_tool(() => {
-    write_file("ref.csv", reference_file(points))
-    printed = gauge(measured_file(points, []))
+    printed = gauge(measured_file(points), reference_file(points))
     expect printed.exit_code == 0
     expect printed.stdout.count("hide a bend") == min(listed.size, 1)
     expect listed.is_empty() or printed.stdout.contains(hidden_bend_warning(listed.join(", ")))
@@ -1386,7 +1355,7 @@ test "a low subframe doesn't hide a backward axis" with scenarios {
     sub_L,-400,-380,50,
     sub_R,-400,380,50,
     """
-  expect_report(measured, intended, """
+  expect_report(measured, intended, expected: """
     Point    Datum weight    dx    dy        dz  Overall
     fl                  1  0.00  0.00      0.00     0.00
     fr                  1  0.00  0.00      0.00     0.00
@@ -1433,7 +1402,7 @@ test "a low subframe and a low datum don't hide a backward axis" with scenarios 
     pillar_L,900,-700,-1000,
     pillar_R,900,700,-1000,
     """
-  expect_report(measured, intended, """
+  expect_report(measured, intended, expected: """
     Point     Datum weight    dx    dy        dz  Overall
     fl                   1  0.00  0.00      0.00     0.00
     fr                   1  0.00  0.00      0.00     0.00
@@ -1478,7 +1447,7 @@ test "a low subframe that's properly recorded gets no mirror warning" with scena
     sub_L,-400,-380,-50,
     sub_R,-400,380,-50,
     """
-  expect_report(measured, intended, """
+  expect_report(measured, intended, expected: """
     Point    Datum weight    dx    dy       dz  Overall
     fl                  1  0.00  0.00     0.00     0.00
     fr                  1  0.00  0.00     0.00     0.00
@@ -1538,11 +1507,11 @@ test "a low subframe doesn't get a properly recorded frame refused" with scenari
     Check whether an axis was recorded backward, two axes were swapped, or left and right were.
 
     """
-  expect_agreed("1.5", measured, intended, expected)
+  expect_report(measured, intended, agree: "1.5", expected: expected)
 
   // It's the same with the tower's weight blanked by hand.
   choice = "Datums: 4 of 5 agree within 1.50 mm. Set aside: tower_L.\n"
-  expect_report(measured.replace("620,1", "620,"), intended, expected.replace(choice, ""))
+  expect_report(measured.replace("620,1", "620,"), intended, expected: expected.replace(choice, ""))
 }
 
 test "--agree keeps a mirror warning that the kept datums wouldn't give" with scenarios {
@@ -1562,7 +1531,7 @@ test "--agree keeps a mirror warning that the kept datums wouldn't give" with sc
     sub_L,-400,-380,-60,1
     sub_R,-400,380,-60,1
     """
-  expect_agreed("1.5", measured, intended, """
+  expect_report(measured, intended, agree: "1.5", expected: """
     Point  Datum weight      dx    dy      dz  Overall
     fr                -  +42.62  0.00  +95.93   104.97
     rl                1    0.00  0.00    0.00     0.00
@@ -1585,10 +1554,9 @@ test "with --agree, the mirror warning comes once and in its usual place" with s
   intended = "name,x,y,z\na,900,500,2\nb,900,-500,-2\nc,-900,-500,2\nd,-900,500,-2\ntop,0,0,600"
   corners = "name,x,y,z,weight\na,900,500,-2,1\nb,900,-500,2,1\nc,-900,-500,-2,1\nd,-900,500,2,1"
   with_tool(() => {
-    write_file("ref.csv", intended)
     measured = "{corners}\ntop,0,0,-600,"
-    expect gauge(measured).stdout.ends_with(mirror_warning)
-    expect gauge_agreeing("1.5", measured).stdout
+    expect gauge(measured, intended).stdout.ends_with(mirror_warning)
+    expect gauge(measured, intended, agree: "1.5").stdout
       .ends_with("would also work.\n{mirror_warning}{hidden_bend_warning("a, b, c")}")
   })
 }
@@ -1618,11 +1586,9 @@ test "ditto marks that swallow a row exit with 2, in either file" with scenarios
     """
   message = "line 7: a quotation mark may have swallowed a row, since a cell holds a line break and three or more commas. Remove any stray marks, or put the note on one line"
   with_tool(() => {
-    write_file("ref.csv", intended)
-    expect gauge(measured) == failure(2, "shop.csv: {message}")
-
-    write_file("ref.csv", measured.replace(",1,", ",,"))
-    expect gauge(measured.replace(`"`, "")) == failure(2, "ref.csv: {message}")
+    expect gauge(measured, intended) == failure(2, "shop.csv: {message}")
+    expect gauge(measured.replace(`"`, ""), measured.replace(",1,", ",,"))
+      == failure(2, "ref.csv: {message}")
   })
 }
 
@@ -1646,7 +1612,7 @@ test "a note of several lines is accepted" with scenarios {
     and rusty"
     sub_R,-372,380,60,,
     """
-  expect_report(measured, intended, """
+  expect_report(measured, intended, expected: """
     Point    Datum weight      dx    dy    dz  Overall
     fl                  1    0.00  0.00  0.00     0.00
     fr                  1    0.00  0.00  0.00     0.00
@@ -1684,7 +1650,7 @@ test "a spreadsheet's export is read, with a heading of several lines" with scen
     0,932,,"tower, left",654,-397
 
     """
-  expect_report(rows.replace("\n", "\r\n"), intended, """
+  expect_report(rows.replace("\n", "\r\n"), intended, expected: """
     Point        Datum weight     dx     dy      dz  Overall
     fl                      1   0.00   0.00    0.00     0.00
     fr                      1   0.00   0.00    0.00     0.00
@@ -1718,7 +1684,7 @@ test "A and a are different points, beside names that match in capitals" with sc
     a,-450,-394,912,
     A,650,-400,920,
     """
-  expect_report(measured, intended, """
+  expect_report(measured, intended, expected: """
     Point  Datum weight     dx    dy     dz  Overall
     fl                1   0.00  0.00   0.00     0.00
     fr                1   0.00  0.00   0.00     0.00
@@ -1749,7 +1715,7 @@ test "a bend that shows at exactly 5% gets no warning, with --agree 1.005" with 
     rl,550,2000,300,1
     rr,-350,2000,300,1
     """
-  expect_agreed("1.005", measured, intended, """
+  expect_report(measured, intended, agree: "1.005", expected: """
     Point  Datum weight    dx    dy    dz  Overall
     fl                1  0.00  0.00  0.00     0.00
     fr                1  0.00  0.00  0.00     0.00
@@ -1780,8 +1746,7 @@ test "a triangle that's just under 2% as high as it's long is refused" with scen
     top,100,1200,900,
     """
   with_tool(() => {
-    write_file("ref.csv", intended)
-    expect gauge(measured) == failure(1, """
+    expect gauge(measured, intended) == failure(1, """
       the reference datums lie on or very near one line, so they can't fix the rotation about it.
       They stand about 19.50 mm from it, and over their length of 2000.00 mm they need 20.00 mm.
       Add a datum well to one side of that line.
@@ -1805,8 +1770,7 @@ test "two datums are refused, though other points would fix the rotation" with s
     rr,-400,2000,300,
     """
   with_tool(() => {
-    write_file("ref.csv", intended)
-    expect gauge(measured) == failure(1, """
+    expect gauge(measured, intended) == failure(1, """
       the fit needs at least 3 datums, but the measured file has 2.
       Mark each datum with a number above 0 in that file's "weight" column.
       """)
@@ -1829,11 +1793,9 @@ test "files that are given in the wrong order exit with 2" with scenarios {
     rr,-400,2000,300,1
     """
   with_tool(() => {
-    write_file("ref.csv", intended)
-    write_file("shop.csv", measured)
-    expect run_command("ref.csv shop.csv") == failure(
+    expect gauge(intended, measured) == failure(
       2,
-      "shop.csv: line 2: weights belong in the measured file, which comes first on the command line",
+      "ref.csv: line 2: weights belong in the measured file, which comes first on the command line",
     )
   })
 }
@@ -1859,7 +1821,6 @@ test "if too few datums agree, the refusal doesn't mention a mirror image" with 
 
   // Without the option, there's a mirror warning.
   with_tool(() => {
-    write_file("ref.csv", intended)
-    expect gauge(measured).stdout.contains(mirror_warning)
+    expect gauge(measured, intended).stdout.contains(mirror_warning)
   })
 }
