@@ -27,6 +27,43 @@ const bent = """
   tower right,-446,-397,932,
   """
 
+// The car that most tests measure. Its floor is given twice, and is flat under the short names.
+const car = """
+  floorF_L,0,-450,0
+  floorF_R,0,450,0
+  floorM_L,900,-520,-10
+  floorM_R,900,520,-10
+  floorR_L,1800,-500,15
+  floorR_R,1800,500,15
+  fl,0,-450,0
+  fr,0,450,0
+  rl,1800,-500,0
+  rr,1800,500,0
+  hump,900,0,5
+  tower_L,-600,-550,620
+  tower_R,-600,550,620
+  pillar_L,900,-700,1000
+  pillar_R,900,700,1000
+  rail_L,-1250,-420,180
+  rail_R,-1250,420,180
+  shock_L,2300,-560,500
+  sub_L,-400,-380,60
+  sub_M,-400,0,60
+  sub_R,-400,380,60
+  """
+
+// Returns a reference file with just those points of the car, in that order.
+fn chart_of(names: Str) -> Text {
+  var file = "name,x,y,z"
+  for name in names.words() {
+    rows = car.lines()
+    row = rows.first_where(row => row.starts_with("{name},")) else panic("the car has that point")
+    file.add("\n{row}")
+  }
+
+  file
+}
+
 // Any three datums get this, so it ends each report on that frame.
 const three_datums_warning = hidden_bend_warning("front left, front right, rear left")
 
@@ -162,16 +199,7 @@ fn expect_report(measured: Str, intended: Str, agree: Str? = none, expected: Str
   })
 }
 
-const body = """
-  name,x,y,z
-  floorF_L,0,-450,0
-  floorM_L,900,-520,-10
-  floorR_L,1800,-500,15
-  floorR_R,1800,500,15
-  tower_L,-600,-550,620
-  tower_R,-600,550,620
-  sub_L,-400,-380,60
-  """
+const body = chart_of("floorF_L floorM_L floorR_L floorR_R tower_L tower_R sub_L")
 
 // Nothing is bent, but the middle datum was measured 0.5 mm high.
 const left_side_trusted = """
@@ -609,20 +637,9 @@ fn expect_disagreement(measured: Str, intended: Str) {
 }
 
 test "a bent datum is set aside, and no longer skews the other gaps" with scenarios {
-  intended = """
-    name,x,y,z
-    floorF_L,0,-450,0
-    floorF_R,0,450,0
-    floorM_L,900,-520,-10
-    floorM_R,900,520,-10
-    floorR_L,1800,-500,15
-    floorR_R,1800,500,15
-    tower_L,-600,-550,620
-    tower_R,-600,550,620
-    rail_L,-1250,-420,180
-    rail_R,-1250,420,180
-    shock_L,2300,-560,500
-    """
+  intended = chart_of(
+    "floorF_L floorF_R floorM_L floorM_R floorR_L floorR_R tower_L tower_R rail_L rail_R shock_L"
+  )
   measured = """
     name,x,y,z,weight
     floorF_L,1522.9,351.0,410.0,1
@@ -659,14 +676,7 @@ test "a bent datum is set aside, and no longer skews the other gaps" with scenar
 }
 
 test "a datum agrees if its printed gap is at most the number" with scenarios {
-  intended = """
-    name,x,y,z
-    floorF_L,0,-450,0
-    floorF_R,0,450,0
-    floorR_L,1800,-500,15
-    floorR_R,1800,500,15
-    tower_L,-600,-550,620
-    """
+  intended = chart_of("floorF_L floorF_R floorR_L floorR_R tower_L")
   measured = """
     name,x,y,z,weight
     floorF_L,1523.2,350.4,410.1,1
@@ -745,15 +755,7 @@ test "in a tie the earliest rows are kept, with a warning" with scenarios {
 }
 
 test "a majority goes by count, and the old warnings come from the kept datums" with scenarios {
-  intended = """
-    name,x,y,z
-    floorF_L,0,-450,0
-    floorF_R,0,450,0
-    floorM_L,900,-520,-10
-    floorR_L,1800,-500,15
-    floorR_R,1800,500,15
-    tower_R,-600,550,620
-    """
+  intended = chart_of("floorF_L floorF_R floorM_L floorR_L floorR_R tower_R")
   measured = """
     name,x,y,z,weight
     floorF_L,1522.5,350.7,409.9,1
@@ -785,15 +787,7 @@ test "a majority goes by count, and the old warnings come from the kept datums" 
 }
 
 test "two sides that each agree are refused, since neither is a majority" with scenarios {
-  intended = """
-    name,x,y,z
-    floorF_L,0,-450,0
-    floorF_R,0,450,0
-    floorM_L,900,-520,-10
-    floorM_R,900,520,-10
-    floorR_L,1800,-500,15
-    floorR_R,1800,500,15
-    """
+  intended = chart_of("floorF_L floorF_R floorM_L floorM_R floorR_L floorR_R")
   measured = """
     name,x,y,z,weight
     floorF_L,1522.5,350.7,409.9,1
@@ -827,14 +821,7 @@ test "a majority along one line is refused" with scenarios {
 }
 
 test "a mirror image is refused in the same words with --agree" with scenarios {
-  intended = """
-    name,x,y,z
-    floorF_L,0,-450,0
-    floorF_R,0,450,0
-    floorR_L,1800,-500,15
-    floorR_R,1800,500,15
-    tower_L,-600,-550,620
-    """
+  intended = chart_of("floorF_L floorF_R floorR_L floorR_R tower_L")
   measured = """
     name,x,y,z,weight
     floorF_L,1522.2,350.2,-410.2,1
@@ -1042,17 +1029,7 @@ test "a point that's measured under two spellings exits with 2, and quotes both"
   })
 }
 
-const chart = """
-  name,x,y,z
-  floorF_L,0,-450,0
-  floorF_R,0,450,0
-  floorR_L,1800,-500,15
-  floorR_R,1800,500,15
-  tower_L,-600,-550,620
-  tower_R,-600,550,620
-  rail_L,-1250,-420,180
-  rail_R,-1250,420,180
-  """
+const front_end = chart_of("floorF_L floorF_R floorR_L floorR_R tower_L tower_R rail_L rail_R")
 
 test "a gauge's capitals are matched, and the report spells names as the reference does"
     with scenarios {
@@ -1066,7 +1043,7 @@ test "a gauge's capitals are matched, and the report spells names as the referen
     TOWER_R,778.6,1275.7,1000.6,
     RAIL_R,150.5,1113.6,564.9,
     """
-  expect_report(measured, chart, expected: """
+  expect_report(measured, front_end, expected: """
     Point     Datum weight      dx     dy     dz  Overall
     floorF_L             1   +0.38  +0.32  -0.05     0.49
     floorF_R             1   -0.21  -0.24  +0.05     0.32
@@ -1085,17 +1062,7 @@ test "a gauge's capitals are matched, and the report spells names as the referen
 }
 
 test "the reference may have the capitals, and a file may mix styles" with scenarios {
-  intended = """
-    name,x,y,z
-    FLOORF_L,0,-450,0
-    FLOORF_R,0,450,0
-    FLOORR_L,1800,-500,15
-    FLOORR_R,1800,500,15
-    TOWER_L,-600,-550,620
-    TOWER_R,-600,550,620
-    RAIL_L,-1250,-420,180
-    RAIL_R,-1250,420,180
-    """
+  intended = front_end.upper_ascii().replace("NAME,X,Y,Z", "name,x,y,z")
   measured = """
     name,x,y,z,weight
     Tower_R,777.7,1275.8,999.9,
@@ -1137,7 +1104,7 @@ test "the datums that are set aside are spelled as in the reference" with scenar
     RAIL_L,167.2,280.3,559.6,
     RAIL_R,134.0,1119.4,560.3,
     """
-  expect_report(measured, chart, agree: "1.5", expected: """
+  expect_report(measured, front_end, agree: "1.5", expected: """
     Point     Datum weight     dx     dy     dz  Overall
     floorF_L             1  -0.10  +0.02   0.00     0.10
     floorF_R             -  +0.53  +0.32  +9.34     9.36
@@ -1160,15 +1127,7 @@ test "the datums that are set aside are spelled as in the reference" with scenar
 }
 
 test "the warnings spell names as the reference does" with scenarios {
-  intended = """
-    name,x,y,z
-    floorF_L,0,-450,0
-    floorM_L,900,-520,-10
-    floorR_L,1800,-500,15
-    sub_L,-400,-380,60
-    tower_L,-600,-550,620
-    tower_R,-600,550,620
-    """
+  intended = chart_of("floorF_L floorM_L floorR_L sub_L tower_L tower_R")
   measured = """
     name,x,y,z,weight
     FLOORF_L,1418.0,300.5,379.9,1
@@ -1211,7 +1170,7 @@ test "a mirror image in capitals is still refused" with scenarios {
     RAIL_R,134.1,1119.7,200.1,
     """
   with_tool(() => {
-    printed = gauge(measured, chart)
+    printed = gauge(measured, front_end)
     expect printed.exit_code == 1 and printed.stdout == ""
     expect printed.stderr.contains("mirror image")
   })
@@ -1230,20 +1189,13 @@ test "a name that matches nothing is quoted as it was measured" with scenarios {
     RAIL_R,133.8,1119.8,559.8,
     """
   with_tool(() => {
-    expect gauge(measured, chart)
+    expect gauge(measured, front_end)
       == failure(2, `ref.csv has no point named "Tower-L", but it was measured`)
   })
 }
 
 test "a capital outside A to Z isn't matched" with scenarios {
-  intended = """
-    name,x,y,z
-    floorF_L,0,-450,0
-    floorF_R,0,450,0
-    floorR_L,1800,-500,15
-    floorR_R,1800,500,15
-    Träger,-1250,-420,180
-    """
+  intended = chart_of("floorF_L floorF_R floorR_L floorR_R rail_L").replace("rail_L", "Träger")
   measured = """
     name,x,y,z,weight
     FLOORF_L,1417.9,300.5,379.9,1
@@ -1267,15 +1219,7 @@ test "the help says how names are matched" with scenarios {
 // The tests from here on are of datums that could hide a bend.
 
 test "a bent datum that the others can't check is named" with scenarios {
-  intended = """
-    name,x,y,z
-    fl,0,-450,0
-    fr,0,450,0
-    rl,1800,-500,0
-    rr,1800,500,0
-    hump,900,0,5
-    tower_L,-600,-550,620
-    """
+  intended = chart_of("fl fr rl rr hump tower_L")
   measured = """
     name,x,y,z,weight
     fl,0,-450,-40,1
@@ -1333,17 +1277,7 @@ test "the report names just the datums whose own rows could show under 5% of a b
 // The tests from here on are of mirror images that damage makes hard to judge.
 
 test "a low subframe doesn't hide a backward axis" with scenarios {
-  intended = """
-    name,x,y,z
-    fl,0,-450,0
-    fr,0,450,0
-    rl,1800,-500,0
-    rr,1800,500,0
-    tower_L,-600,-550,620
-    tower_R,-600,550,620
-    sub_L,-400,-380,60
-    sub_R,-400,380,60
-    """
+  intended = chart_of("fl fr rl rr tower_L tower_R sub_L sub_R")
   measured = """
     name,x,y,z,weight
     fl,0,-450,0,1
@@ -1376,19 +1310,7 @@ test "a low subframe doesn't hide a backward axis" with scenarios {
 }
 
 test "a low subframe and a low datum don't hide a backward axis" with scenarios {
-  intended = """
-    name,x,y,z
-    fl,0,-450,0
-    fr,0,450,0
-    rl,1800,-500,0
-    rr,1800,500,0
-    hump,900,0,5
-    tower_L,-600,-550,620
-    tower_R,-600,550,620
-    pillar_L,900,-700,1000
-    pillar_R,900,700,1000
-    sub_L,-400,-380,60
-    """
+  intended = chart_of("fl fr rl rr hump tower_L tower_R pillar_L pillar_R sub_L")
   measured = """
     name,x,y,z,weight
     fl,0,-450,0,1
@@ -1425,17 +1347,7 @@ test "a low subframe and a low datum don't hide a backward axis" with scenarios 
 }
 
 test "a low subframe that's properly recorded gets no mirror warning" with scenarios {
-  intended = """
-    name,x,y,z
-    fl,0,-450,0
-    fr,0,450,0
-    rl,1800,-500,0
-    rr,1800,500,0
-    tower_L,-600,-550,620
-    tower_R,-600,550,620
-    sub_L,-400,-380,60
-    sub_R,-400,380,60
-    """
+  intended = chart_of("fl fr rl rr tower_L tower_R sub_L sub_R")
   measured = """
     name,x,y,z,weight
     fl,0,-450,0,1
@@ -1466,17 +1378,7 @@ test "a low subframe that's properly recorded gets no mirror warning" with scena
 }
 
 test "a low subframe doesn't get a properly recorded frame refused" with scenarios {
-  intended = """
-    name,x,y,z
-    fl,0,-450,0
-    fr,0,450,0
-    rl,1800,-500,0
-    rr,1800,500,0
-    tower_L,-600,-550,620
-    sub_L,-400,-380,60
-    sub_R,-400,380,60
-    sub_M,-400,0,60
-    """
+  intended = chart_of("fl fr rl rr tower_L sub_L sub_R sub_M")
   measured = """
     name,x,y,z,weight
     fl,0,-450,0,1
@@ -1515,14 +1417,7 @@ test "a low subframe doesn't get a properly recorded frame refused" with scenari
 }
 
 test "--agree keeps a mirror warning that the kept datums wouldn't give" with scenarios {
-  intended = """
-    name,x,y,z
-    fr,0,450,0
-    rl,1800,-500,0
-    rr,1800,500,0
-    sub_L,-400,-380,60
-    sub_R,-400,380,60
-    """
+  intended = chart_of("fr rl rr sub_L sub_R")
   measured = """
     name,x,y,z,weight
     fr,40,450,0,1
@@ -1564,16 +1459,7 @@ test "with --agree, the mirror warning comes once and in its usual place" with s
 // The tests from here on are of quotation marks.
 
 test "ditto marks that swallow a row exit with 2, in either file" with scenarios {
-  intended = """
-    name,x,y,z
-    fl,0,-450,0
-    fr,0,450,0
-    rl,1800,-500,0
-    rr,1800,500,0
-    tower_R,-600,550,620
-    sub_L,-400,-380,60
-    sub_R,-400,380,60
-    """
+  intended = chart_of("fl fr rl rr tower_R sub_L sub_R")
   measured = """
     name,x,y,z,weight,note
     fl,0,-450,0,1,
@@ -1593,15 +1479,7 @@ test "ditto marks that swallow a row exit with 2, in either file" with scenarios
 }
 
 test "a note of several lines is accepted" with scenarios {
-  intended = """
-    name,x,y,z
-    fl,0,-450,0
-    fr,0,450,0
-    rl,1800,-500,0
-    rr,1800,500,0
-    tower_R,-600,550,620
-    sub_R,-400,380,60
-    """
+  intended = chart_of("fl fr rl rr tower_R sub_R")
   measured = """
     name,x,y,z,weight,note
     fl,0,-450,0,1,
@@ -1755,13 +1633,7 @@ test "a triangle that's just under 2% as high as it's long is refused" with scen
 }
 
 test "two datums are refused, though other points would fix the rotation" with scenarios {
-  intended = """
-    name,x,y,z
-    fl,0,-450,0
-    fr,0,450,0
-    rl,1800,-500,0
-    rr,1800,500,0
-    """
+  intended = chart_of("fl fr rl rr")
   measured = """
     name,x,y,z,weight
     fl,550,200,300,1
@@ -1778,13 +1650,7 @@ test "two datums are refused, though other points would fix the rotation" with s
 }
 
 test "files that are given in the wrong order exit with 2" with scenarios {
-  intended = """
-    name,x,y,z
-    fl,0,-450,0
-    fr,0,450,0
-    rl,1800,-500,0
-    rr,1800,500,0
-    """
+  intended = chart_of("fl fr rl rr")
   measured = """
     name,x,y,z,weight
     fl,550,200,300,1
