@@ -1,10 +1,21 @@
 # frame-gauge
 
-Shows where a vehicle's frame is bent. It finds the rotation and shift that best lay the measured
-datums on their reference positions, by weighted least squares. Then it moves every measured point
-that way, and prints how many millimeters each is off.
+frame-gauge shows a collision repair technician where a vehicle's frame is bent. You give it the
+points that you measured in the shop, and a reference that says where they should be. It prints how
+many millimeters each point is off.
 
-Build it with `stet build`, which writes tmp/main, or with `stet release -o out/frame-gauge`.
+The vehicle can sit anywhere on your gauge, so the two sets of points have to be lined up first. For
+that, you mark at least three points as *datums*, which are landmarks that you trust to be undamaged.
+The program turns and shifts your measurements until the datums lie as close as they can to their
+reference positions. That movement is the *fit*, and the distance that's then left at a point is its
+*gap*. The fit never stretches the frame and follows only the datums, so damage elsewhere shows at
+its full size.
+
+## Checking a frame
+
+Build the program with `stet build`, which writes tmp/main, or with
+`stet release -o out/frame-gauge`. Then give it the measured file and the reference file, in that
+order. In this example, the four corners of the floor are the datums:
 
     $ tmp/main example/measured.csv example/reference.csv
     Point              Datum weight      dx      dy     dz  Overall
@@ -23,28 +34,36 @@ Build it with `stet build`, which writes tmp/main, or with `stet release -o out/
 
 So the right rail's end is 24.02 mm too far along the reference's x axis.
 
+Choose sound datums that are spread widely. Read any warnings at the end of the report before you
+trust its gaps. If the data can't give a sound answer, the program refuses it and says why. The
+sections below explain the warnings and the refusals.
+
 ## The files
 
-Both are CSV in millimeters, with the columns `name`, `x`, `y` and `z`. The measured file comes
-first, and also has `weight`:
+Both files are CSV in millimeters, with the columns `name`, `x`, `y` and `z`. The measured file also
+has `weight`:
 
     name,x,y,z,weight
     floor rear left,3326.8,508.9,409.9,2
     tower left,934.4,315.2,1029.7,
 
-A weight above 0 makes the point a datum, and a larger one means more confidence. Leave it blank, or
-write 0, for a point that may be damaged.
+A weight above 0 makes the point a datum, and a larger one means more confidence. The fit makes the
+weighted sum of the datums' squared gaps as small as it can be. Leave the weight blank, or write 0,
+for a point that may be damaged.
 
 Other columns, such as notes, are ignored. Don't use `"` as a ditto mark there, since CSV reads all
 that's between two of them as one cell. If a cell in either file holds a line break and three or more
 commas, the run exits with 2. It gives the file and the line where that cell's row starts, and says
 that a quotation mark may have swallowed a row. Other notes of several lines are accepted.
 
-**Two slips can go unnoticed,** since they leave a file that looks good:
+**Three slips can go unnoticed,** since they leave a file that looks good:
 
-- A file that's cut short in its last number, so that `180` reads as `1`.
-- A decimal comma that spills into the weight. A row that ends in `1029,7`, in place of `1029.7,`, is
+- A file can be cut short in its last number, so that `180` reads as `1`.
+- A decimal comma can spill into the weight. A row that ends in `1029,7`, in place of `1029.7,`, is
   read as a datum of weight 7. Check the weights in the report.
+- Stray quotation marks on every line, the header included, can cost you rows. They can join the
+  lines in pairs, which reads as a file with a heading of several lines, more columns and fewer rows.
+  Check that the report has all of your points.
 
 ## How names are matched
 
@@ -137,7 +156,7 @@ the weights, so it doesn't say whether the point is bent, and it leaves out the 
 
 ## Refusals
 
-It explains the problem on standard error, prints no gaps, and exits with 1 if:
+The program explains the problem on standard error, prints no gaps, and exits with 1 if:
 
 - There are fewer than three datums.
 - The datums lie on or very near one line. Three datums need a triangle about 2% as high as it's long.
@@ -183,109 +202,63 @@ off and run the command again. `--agree` won't do that for a frame that's refuse
 
 ## How sure it is
 
-**Proved**
+The proofs cover what happens between reading the files and writing the report, in runs that finish.
+None says that the program can't crash. They take the arithmetic as given, and that is only tested.
 
-The proofs cover what happens between reading the files and writing the report. **That the files are
-read correctly, and that each gap, warning and reason is printed correctly, is only tested.** So is
-the arithmetic that the rules rely on: finding the best fit and the mirrored one, whether a fit is
-unique, how near the datums are to a line or a plane, the magnification, and whether a datum could
-hide a bend. The proofs are about runs that finish. None says that the program can't crash.
-
-Names and gaps:
+**These rules are proved:**
 
 - Each measured point is paired with the reference point of exactly its name, or else with the only
-  one whose name differs just in the capitals of A to Z. It takes the reference's spelling.
-- Pairing fails just when a point has no such match, or two have the same one.
-- The reference points that are left over are just the ones that count as not measured.
-- Each measured point gets one gap: its position after the fit, minus its reference.
-
-The fit:
-
-- It never stretches or mirrors the frame. With coordinates up to 10 m and a shift up to 100 m,
-  rounding changes the squared distance between two points by at most 0.001 mm².
-- It's given every datum, with the positions and weight that were read.
-- Only datums influence it. Bending, adding, dropping or reordering other points never changes the
-  fit, or the gap at a point that you left alone, though it can get the frame refused.
-- An accepted frame has at least three datums, which aren't near a line and have a unique fit. A
-  frame is only refused on one of those grounds if it fails that check. NOTES.md says what's near.
-- The warning about weak datums picks just the points whose magnification rounds to over 3.0, in the
-  order of the rows. Each is taken at the point's reference position, from all of the datums.
-- Every datum is checked for a hidden bend, at its reference position, and no other point is.
-
-These rules limit false alarms about mirror images:
-
-- A frame is only refused as a mirror image, or warned of one, if the mirrored fit would cut some
-  gap of over 5 mm to under a third. So a frame with every point within 5 mm never is.
-- If the datums share a plane, or are all within 5 mm, the frame is only refused as a mirror image
-  if two other points are over 100 mm off.
+  one that differs just in the capitals of A to Z. Pairing fails just when a point has no match, or
+  two have the same one. The reference points that are left over count as not measured.
+- Each measured point gets one gap, which is its position after the fit minus its reference.
+- The fit never stretches or mirrors the frame. With coordinates up to 10 m and a shift up to 100 m,
+  rounding changes a squared distance by at most 0.001 mm². This relies on a check, made on every
+  run, that the rotation's quaternion has unit length. The files' number ranges are checked on every
+  run too.
+- The fit gets every datum as it was read. Other points never change it, or another point's gap,
+  though they can get the frame refused.
+- An accepted frame has at least three datums, which aren't near a line and have a unique fit. No
+  frame is refused on one of those grounds unless it fails that check.
+- Every datum, and no other point, is checked for a hidden bend. The warning about weak datums picks
+  just the points whose magnification rounds to over 3.0.
+- A mirror refusal or warning takes a gap of over 5 mm that the mirrored fit cuts to under a third.
+  If the datums share a plane or are all within 5 mm, a mirror refusal also takes two other points
+  over 100 mm off.
+- A mirror image is refused if a unique mirrored fit puts every point within 5 mm, while the plain
+  fit leaves two that aren't datums over 100 mm off. The same goes for 20 mm and 200 mm, where one
+  such point gets at least a warning.
+- It's also refused if the datums don't share a plane, and a unique mirrored fit puts them within
+  5 mm while the plain fit leaves one over 15 mm off. This assumes that their gaps could be worked
+  out as numbers, and that mirroring leaves no point over 150 mm off and over three times as far.
 - If every point is within 20 mm, and the mirrored fit would leave one that isn't a datum over
-  200 mm off, the frame isn't refused as a mirror image. With two such points, it isn't warned of
-  one either.
-- If the mirrored fit's largest gap is over 200 mm, and over three times the plain fit's, the frame
-  isn't refused as a mirror image. That a refusal which this lifts leaves a warning is only tested.
-- If a refusal quotes a datum's two gaps, they do favor the mirror. If it gives a count, that's of
-  every point that favors the mirror, apart from datums that share a plane.
+  200 mm off, there's no mirror refusal. With two such points, there's no mirror warning either.
+- The two rules about the largest gaps in "Mirror images" hold, but it's only tested that a lifted
+  refusal leaves a warning.
+- With `--agree`, the kept datums agree and no larger group does, and too few are only said to agree
+  if no group does. An accepted frame gets the answer that blanking the weights of the datums that
+  are set aside gives, plus any mirror warning from the run without the option. The limits on false
+  warnings apply to each of those two runs by itself. Over 20 datums are turned down first, and
+  otherwise a refusal without the option stands. The only other refusals are that too few agree, or
+  for a mirror image.
+- Apart from the help, standard output gets only an accepted frame's report, and the two files are
+  never mixed up. Once the command line is accepted, a run exits with 0 just if it wrote that
+  report.
 
-These rules say when a mirror image is caught, provided that the mirrored fit is unique:
+**The rest is only tested:**
 
-- The frame is refused if the mirrored fit puts every point within 5 mm, while the plain fit leaves
-  two that aren't datums over 100 mm off.
-- It's also refused if the mirrored fit puts every point within 20 mm, while the plain fit leaves
-  two that aren't datums over 200 mm off. With just one, it gets at least a warning.
-- If the datums don't share a plane, it's refused if the mirrored fit puts them all within 5 mm,
-  while the plain fit leaves one over 15 mm off. The exception is when the mirrored fit leaves
-  another point over 150 mm off, and over three times as far as the plain fit does. This proof
-  assumes that each datum's gap could be worked out as a number.
-- However bad the damage, it gets at least a warning if the plain fit's largest gap is over 200 mm,
-  and over three times the mirrored fit's.
-
-**Beyond those cases, catching a backward axis is only tested, and it can be missed.** "Mirror images"
-above gives the limits.
-
-With `--agree`:
-
-- The kept datums agree within your number, and no larger group does. Too few are only said to agree
-  if no group does. Which of the largest groups is best or second best is only tested, and so are
-  reading your number and rounding it.
-- The fit, the gaps, the magnifications and the datums that could hide a bend are just what you'd get
-  by blanking the weights of the datums that are set aside. So the rules about the fit are then about
-  the kept datums.
-- A report has the mirror warning just if the run without the option has it, or the run with those
-  weights blanked does. The limits on false warnings above apply to each of those runs by itself.
-- Just the datums whose weights were blanked are listed as set aside, in the order of the rows.
-- Over 20 datums are turned down before any refusal. With 20 or fewer, a frame that's refused
-  without the option is refused with it, for the same reason.
-- Any other refusal is because too few agree, or for a mirror image. That the kept datums really
-  show that mirror image is only tested, so the limits on false refusals above aren't proved for it.
-
-The command:
-
-- Apart from the help, nothing goes to standard output unless the frame was accepted. A run that
-  succeeds prints just that frame's report, and the two files are never mixed up.
-- An accepted frame exits with 0 if its report could be written, whatever its warnings. Once the
-  command line is accepted, no refusal or failure exits with 0. Which code it gets is only tested.
-
-**Checked on every run:** the ranges of the numbers in the files, and that the four numbers which
-the rotation is built from (its quaternion) have unit length. The rule that the fit never stretches
-relies on that check.
-
-**Only tested**
-
-- That the fit is the best one. It's compared with known movements and with an independent search,
-  and so are the reported gaps, with weights from 1e-9 to 1e9.
-- That the magnification is right. It's compared with how far small errors move the real fit, and
-  with answers worked out by hand for extreme weights.
-- Which datums could hide a bend. That's compared with how much of a small bend the real fit shows,
-  and with a layout that shows exactly 5%.
-- That the order of the datums changes only the rounding.
-- That datums scattered about a line are refused at any size, and that good datums are accepted,
-  flat or not.
-- Mirror images that are less plain than those above. Each tolerance in NOTES.md for them is tried
-  from both sides.
-- That a sound datum well off the plane of the others keeps real damage from being refused as a
-  mirror image.
-- Reading the files, dropping the spaces around a name, and which mistake is reported first.
-- That stray quotation marks don't silently cost a row, so long as some line of the file has none.
-- The report's text and warnings, the examples above, and scans of 200,000 points.
-- The whole answer with `--agree`, against a slow model's choice of datums with their weights blanked
-  by hand. Its longest search, of 20 datums among 1,000 other points, takes about a second.
+- Tests check the arithmetic: that the fit and the mirrored fit are the best ones and whether
+  they're unique, how near the datums are to a line or a plane, the magnification, and which datums
+  could hide a bend. They use known answers, an independent search and slow models, with weights
+  from 1e-9 to 1e9, and check that the order of the datums changes only the rounding.
+- Tests check reading the files, dropping the spaces around a name, and which mistake is reported
+  first. They show that stray quotation marks don't silently cost a row, if some line has none.
+- Tests check how each gap, warning and reason is printed, and which exit code a failure gets.
+- **Beyond the proved cases, catching a backward axis is only tested, and it can be missed.**
+  "Mirror images" gives the limits. That good datums are accepted, flat or not, is only tested too,
+  and so is that a sound datum well off the plane keeps real damage from being refused as a mirror
+  image.
+- With `--agree`, tests check reading and rounding your number, and which of the largest groups is
+  best or second best. That kept datums which are refused really show a mirror image is only tested,
+  so the limits on false refusals aren't proved for them.
+- Tests run the examples above, scans of 200,000 points, and the longest search that `--agree`
+  allows. That search, of 20 datums among 1,000 other points, takes about a second.
